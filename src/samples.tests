@@ -1,0 +1,29 @@
+// Inputs that the tests of several modules share.
+import ./tariff { Price, Tariff, Tier }
+
+// A cubic meter costs 100 coins for the first ten, 200 for the next ten, and then 500.
+pub fn three_tiers() -> Tariff {
+  Tariff {
+    tiers: [
+      Tier { above_liters: 0, price: 100 },
+      Tier { above_liters: 10_000, price: 200 },
+      Tier { above_liters: 20_000, price: 500 },
+    ],
+  }
+}
+
+// A tier's width in liters, and how much dearer the next one is.
+pub data TierStep { width: u8, rise: u32 }
+
+// Makes a valid tariff from any generated values.
+pub fn rising_tariff(first_price: u32, steps: [TierStep]) -> Tariff {
+  var above_liters = 0, price = Int(first_price)
+  var tiers: List<Tier> = [Tier { above_liters, price: Price.units(price * 7) }]
+  for step in steps {
+    above_liters += Int(step.width) + 1
+    price += Int(step.rise) * 1001
+    tiers.push(Tier { above_liters, price: Price.units(price * 7) })
+  }
+
+  Tariff { tiers }
+}
