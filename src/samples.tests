@@ -1,4 +1,6 @@
 // Inputs that the tests of several modules share.
+import time
+import ./period { Period }
 import ./tariff { Price, Tariff, Tier }
 
 // A cubic meter costs 100 coins for the first ten, 200 for the next ten, and then 500.
@@ -26,4 +28,11 @@ pub fn rising_tariff(first_price: u32, steps: [TierStep]) -> Tariff {
   }
 
   Tariff { tiers }
+}
+
+pub fn june(first: Int, last: Int) -> Period {
+  Period {
+    first: time.Date.of(2026, 6, first) else panic("June has that day"),
+    last: time.Date.of(2026, 6, last) else panic("June has that day"),
+  }
 }
