@@ -1,7 +1,9 @@
 // Inputs that the tests of several modules share.
 import time
+import ./building { Building, Household }
 import ./period { Period }
 import ./tariff { Price, Tariff, Tier }
+import ./units { Liters }
 
 // A cubic meter costs 100 coins for the first ten, 200 for the next ten, and then 500.
 pub fn three_tiers() -> Tariff {
@@ -35,4 +37,17 @@ pub fn june(first: Int, last: Int) -> Period {
     first: time.Date.of(2026, 6, first) else panic("June has that day"),
     last: time.Date.of(2026, 6, last) else panic("June has that day"),
   }
+}
+
+pub fn unread(name: Str, residents: u32 = 1) -> Household {
+  Household { name, floor: 1, residents }
+}
+
+pub fn metered(name: Str, liters: Liters, residents: u32 = 1, floor: Int = 1) -> Household {
+  Household { name, floor, residents, opening: 0, closing: liters }
+}
+
+// A building that's billed for June's 30 days, by `three_tiers`.
+pub fn tower(main_liters: Liters, take households: List<Household>) -> Building {
+  Building { period: june(1, 30), tariff: three_tiers(), main_liters, households }
 }

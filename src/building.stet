@@ -1,0 +1,53 @@
+// All that's known about one building for one bill.
+import ./period { Period }
+import ./tariff { Tariff }
+import ./units { Liters }
+
+pub data Building {
+  period: Period,
+  tariff: Tariff,
+  main_liters: Liters,  // What the utility's meter counted in the period.
+  common: CommonUse = :metered(0),
+  households: List<Household>,
+  standard_daily_liters: Liters = 150,  // A person's use, for an estimate with no history to go by.
+} where households.size > 0, "a building needs a household"
+
+// The water for the garden, the laundry and the like.
+pub type CommonUse = metered(Liters) | estimated(Liters)
+
+pub data Household {
+  name: Text,
+  floor: Int,
+  residents: u32,
+  opening: Liters? = none,  // The private meter's reading at the start of the period.
+  closing: Liters? = none,
+  vacant: List<Period> = [],
+  history: History? = none,
+} where not name.is_blank(), "a household needs a name"
+
+// What a household used in some earlier time when its meter was read.
+pub data History { liters: Liters, person_days: Int }
+  where person_days > 0, "a history needs at least one person-day"
+
+pub type PersonDays = Int where it >= 0
+
+pub fn Household.person_days(self, period: Period) -> PersonDays {
+  Int(@residents) * period.occupied_days(@vacant)
+}
+
+// Why a building's bill can't be divided.
+pub type Refusal =
+  | meter_ran_backward(household: Text)
+  | meters_exceed_main(metered: i128, main: Liters)
+  | estimate_too_large(household: Text)
+
+pub Refusal is Shown {
+  fn text(self) -> Text {
+    match self {
+      :meter_ran_backward(name) => "{name}'s closing reading is below its opening one"
+      :meters_exceed_main(metered, main) =>
+        "the building's own meters add up to {metered} liters, but the main meter has only {main}"
+      :estimate_too_large(name) => "the estimate for {name} is too large to count"
+    }
+  }
+}
