@@ -1,4 +1,5 @@
 // All that's known about one building for one bill.
+import unicode
 import ./period { Period }
 import ./tariff { Tariff }
 import ./units { Liters }
@@ -11,6 +12,16 @@ pub data Building {
   households: List<Household>,
   standard_daily_liters: Liters = 150,  // A person's use, for an estimate with no history to go by.
 } where households.size > 0, "a building needs a household"
+
+// Returns a name that two households have, ignoring case and spaces around it.
+pub fn Building.repeated_name(self) -> Text? {
+  var seen = Set<Text>()
+  for household in @households {
+    if not seen.add(unicode.name_key(household.name)) { return household.name }
+  }
+
+  none
+}
 
 // The water for the garden, the laundry and the like.
 pub type CommonUse = metered(Liters) | estimated(Liters)
@@ -37,17 +48,21 @@ pub fn Household.person_days(self, period: Period) -> PersonDays {
 
 // Why a building's bill can't be divided.
 pub type Refusal =
+  | repeated_name(household: Text)
   | meter_ran_backward(household: Text)
   | meters_exceed_main(metered: i128, main: Liters)
   | estimate_too_large(household: Text)
+  | bill_too_large
 
 pub Refusal is Shown {
   fn text(self) -> Text {
     match self {
+      :repeated_name(name) => "{name} is listed twice"
       :meter_ran_backward(name) => "{name}'s closing reading is below its opening one"
       :meters_exceed_main(metered, main) =>
         "the building's own meters add up to {metered} liters, but the main meter has only {main}"
       :estimate_too_large(name) => "the estimate for {name} is too large to count"
+      :bill_too_large => "the bill is too large to count"
     }
   }
 }
