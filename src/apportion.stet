@@ -36,6 +36,11 @@ pub fn split(amount: Coins, weights: [Weight]) -> List<Coins> {
   shares.map(share => share.coins + if is_rounded_up(share, cutoff) { 1 } else { 0 })
 }
 
+// A cost still has to be paid when nobody has any of what it's normally divided by.
+pub fn weights_or(usual: [Weight], fallback: [Weight]) -> [Weight] {
+  if usual.any(weight => weight > 0) { usual } else { fallback }
+}
+
 fn is_rounded_up(share: Rounded, cutoff: Rounded) -> Bool {
   share.lost > cutoff.lost or (share.lost == cutoff.lost and share.position >= cutoff.position)
 }

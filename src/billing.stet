@@ -2,6 +2,7 @@
 import ./apportion { Weight }
 import ./building { Building, Refusal }
 import ./metering { Balance, Usage }
+import ./pumping
 import ./serial
 import ./units { Coins, Liters }
 
@@ -10,6 +11,7 @@ pub data Charges {
   common: Coins,       // By person-days.
   leak: Coins,         // Equally.
   standing: Coins,     // Equally.
+  pumping: Coins,      // By liters, among the floors that each pump serves.
 }
 
 pub data Share { name: Text, usage: Usage, charges: Charges, total: Coins }
@@ -25,7 +27,13 @@ pub data Statement {
 // Divides the building's bill among its households, or fails with a Refusal.
 pub fn divide(building: Building) -> Statement {
   if building.repeated_name() is some(name) { fail Refusal.repeated_name(name) }
-  bill = building.tariff.cost(building.main_liters) + building.tariff.standing_charge
+  if building.pumps.find_where(pump => not building.has_use_for(pump)) is some(at) {
+    fail Refusal.pump_serves_nobody(at)
+  }
+
+  bill = building.tariff.cost(building.main_liters)
+    + building.tariff.standing_charge
+    + building.pumps.sum(pump => i128(pump.cost))
   if bill > Int.max_value() { fail Refusal.bill_too_large }
 
   water = metering.balance(building)
@@ -57,9 +65,10 @@ fn share_out(building: Building, water: Balance, ranked: [Usage]) -> List<Share>
   equally = ranked.map(_ => Weight(1))
   by_presence = ranked.map(usage => Weight(usage.person_days))
   consumption = serial.charges(tariff, base, ranked.map(usage => usage.liters))
-  common = apportion.split(common_cost, weights_or(by_presence, equally))
+  common = apportion.split(common_cost, apportion.weights_or(by_presence, equally))
   leak = apportion.split(leak_cost, equally)
   standing = apportion.split(tariff.standing_charge, equally)
+  pumped = pumping.charges(building.pumps, ranked)
 
   var shares = List<Share>()
   for rank, usage in ranked {
@@ -68,6 +77,7 @@ fn share_out(building: Building, water: Balance, ranked: [Usage]) -> List<Share>
       common: common[rank],
       leak: leak[rank],
       standing: standing[rank],
+      pumping: pumped[rank],
     }
 
     name = building.households[usage.position].name
@@ -77,9 +87,4 @@ fn share_out(building: Building, water: Balance, ranked: [Usage]) -> List<Share>
   shares
 }
 
-pub fn Charges.total(self) -> Coins { @consumption + @common + @leak + @standing }
-
-// A cost still has to be paid when nobody has any of what it's normally divided by.
-fn weights_or(usual: [Weight], fallback: [Weight]) -> [Weight] {
-  if usual.any(weight => weight > 0) { usual } else { fallback }
-}
+pub fn Charges.total(self) -> Coins { @consumption + @common + @leak + @standing + @pumping }

@@ -1,4 +1,4 @@
-import ./building { Household }
+import ./building { Household, Pump }
 import ./samples { june, metered, three_tiers, tower, unread }
 import ./tariff { Price, Tariff, Tier }
 
@@ -16,9 +16,9 @@ test "a bill is itemized, in the building's order" {
   expect statement.bill == 8400
   expect statement.shares.map(share => share.name) == ["a", "b", "c"]
   expect statement.shares.map(share => share.charges) == [
-    Charges { consumption: 5734, common: 210, leak: 50, standing: 300 },
-    Charges { consumption: 233, common: 70, leak: 50, standing: 300 },
-    Charges { consumption: 1033, common: 70, leak: 50, standing: 300 },
+    Charges { consumption: 5734, common: 210, leak: 50, standing: 300, pumping: 0 },
+    Charges { consumption: 233, common: 70, leak: 50, standing: 300, pumping: 0 },
+    Charges { consumption: 1033, common: 70, leak: 50, standing: 300, pumping: 0 },
   ]
   expect statement.totals() == [6294, 653, 1453]
 }
@@ -62,4 +62,30 @@ test "the largest bill is divided, and one coin more is refused" {
 test "any building is divided or refused, without a panic" (building: Building) {
   statement = divide(building) catch Refusal(_) { return }
   expect statement.totals().sum() == statement.bill
+}
+
+test "each pump is paid for by the floors that it serves, by their use" {
+  building = tower(6000, [
+    metered("ground", 2000, floor: 0),
+    metered("middle", 3000, floor: 5),
+    metered("top", 1000, floor: 9),
+  ])
+
+  statement = divide(Building { ..building, pumps: [pump(5, 9, 400), pump(6, 12, 70)] })
+  expect statement.shares.map(share => share.charges.pumping) == [0, 300, 170]
+  expect (statement.bill, statement.totals()) == (1070, [200, 600, 270])
+}
+
+test "floors that used no water share their pump equally" {
+  building = tower(10, [metered("a", 10), metered("b", 0, floor: 2), metered("c", 0, floor: 3)])
+  expect divide(Building { ..building, pumps: [pump(2, 3, 9)] }).totals() == [1, 4, 5]
+}
+
+test "a pump that serves nobody is refused" {
+  building = Building { ..tower(10, [metered("a", 10)]), pumps: [pump(1, 1, 9), pump(2, 3, 9)] }
+  expect divide(building) fails Refusal.pump_serves_nobody(1)
+}
+
+fn pump(lowest_floor: Int, highest_floor: Int, cost: Coins) -> Pump {
+  Pump { lowest_floor, highest_floor, cost }
 }

@@ -2,7 +2,7 @@
 import unicode
 import ./period { Period }
 import ./tariff { Tariff }
-import ./units { Liters }
+import ./units { Coins, Liters }
 
 pub data Building {
   period: Period,
@@ -10,6 +10,7 @@ pub data Building {
   main_liters: Liters,  // What the utility's meter counted in the period.
   common: CommonUse = :metered(0),
   households: List<Household>,
+  pumps: List<Pump> = [],
   standard_daily_liters: Liters = 150,  // A person's use, for an estimate with no history to go by.
 } where households.size > 0, "a building needs a household"
 
@@ -22,6 +23,16 @@ pub fn Building.repeated_name(self) -> Text? {
 
   none
 }
+
+pub fn Building.has_use_for(self, pump: Pump) -> Bool {
+  @households.any(household => pump.serves(household.floor))
+}
+
+// `cost` is what it took to run the pump for the period.
+pub data Pump { lowest_floor: Int, highest_floor: Int, cost: Coins }
+  where lowest_floor <= highest_floor, "a pump's lowest floor can't be above its highest"
+
+pub fn Pump.serves(self, floor: Int) -> Bool { @lowest_floor <= floor <= @highest_floor }
 
 // The water for the garden, the laundry and the like.
 pub type CommonUse = metered(Liters) | estimated(Liters)
@@ -49,6 +60,7 @@ pub fn Household.person_days(self, period: Period) -> PersonDays {
 // Why a building's bill can't be divided.
 pub type Refusal =
   | repeated_name(household: Text)
+  | pump_serves_nobody(position: Size)
   | meter_ran_backward(household: Text)
   | meters_exceed_main(metered: i128, main: Liters)
   | estimate_too_large(household: Text)
@@ -58,6 +70,7 @@ pub Refusal is Shown {
   fn text(self) -> Text {
     match self {
       :repeated_name(name) => "{name} is listed twice"
+      :pump_serves_nobody(at) => "no household is on the floors that pump {at + 1} serves"
       :meter_ran_backward(name) => "{name}'s closing reading is below its opening one"
       :meters_exceed_main(metered, main) =>
         "the building's own meters add up to {metered} liters, but the main meter has only {main}"

@@ -1,0 +1,61 @@
+// Divides the cost of each pump among the floors that it serves.
+import ./apportion { Weight }
+import ./building { Pump }
+import ./metering { Usage }
+import ./units { Coins }
+
+// Returns what each of `usages` pays for all the pumps. Every pump has to serve one of them.
+pub fn charges(pumps: [Pump], usages: [Usage]) -> List<Coins> {
+  claim result.size == usages.size and result.sum() == pumps.sum(pump => pump.cost)
+  claim every at, usage in usages {
+    if pumps.all(pump => not pump.serves(usage.floor)) { result[at] == 0 }
+  }
+
+  claim favors_lighter(result, usages)
+
+  var amounts = List.filled(usages.size, Coins(0))
+  for done, pump in pumps {
+    invariant amounts.size == usages.size and amounts.sum() == pumps[..done].sum(each => each.cost)
+    invariant every at, usage in usages {
+      if pumps[..done].all(each => not each.serves(usage.floor)) { amounts[at] == 0 }
+    }
+
+    invariant favors_lighter(amounts, usages)
+
+    amounts = added(amounts, shares_of(pump, usages))
+  }
+
+  amounts
+}
+
+// Of two households on a floor, one that comes first and used no more pays no more.
+pub spec fn favors_lighter(amounts: [Coins], usages: [Usage]) -> Bool {
+  amounts.size == usages.size and every j in 0..usages.size {
+    every i in 0..j {
+      if usages[i].floor == usages[j].floor and usages[i].liters <= usages[j].liters {
+        amounts[i] <= amounts[j]
+      }
+    }
+  }
+}
+
+fn shares_of(pump: Pump, usages: [Usage]) -> List<Coins> {
+  claim result.size == usages.size and result.sum() == pump.cost
+  claim every at, usage in usages {
+    if usage.floor < pump.lowest_floor or usage.floor > pump.highest_floor { result[at] == 0 }
+  }
+
+  claim favors_lighter(result, usages)
+
+  by_use = usages.map(usage => Weight(if pump.serves(usage.floor) { usage.liters } else { 0 }))
+  equally = usages.map(usage => Weight(if pump.serves(usage.floor) { 1 } else { 0 }))
+  apportion.split(pump.cost, apportion.weights_or(by_use, equally))
+}
+
+fn added(a: [Coins], b: [Coins]) -> List<Coins> {
+  require a.size == b.size
+  claim result.size == a.size and result.sum() == a.sum() + b.sum()
+  claim every at, amount in result { amount == a[at] + b[at] }
+
+  List.filled_by(a.size, at => Coins(a[at] + b[at]))
+}
