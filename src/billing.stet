@@ -1,4 +1,5 @@
 // The library's entry point: `divide` turns a Building into a Statement.
+import json { Json }
 import ./apportion { Weight }
 import ./building { Building, Refusal }
 import ./metering { Balance, Usage }
@@ -23,6 +24,8 @@ pub data Statement {
   estimates_were_cut: Bool,
   shares: List<Share>,  // In the order of the building's households.
 }
+
+pub Statement is Json
 
 // Divides the building's bill among its households, or fails with a Refusal.
 pub fn divide(building: Building) -> Statement {

@@ -1,4 +1,5 @@
 // All that's known about one building for one bill.
+import json { Json }
 import unicode
 import ./period { Period }
 import ./tariff { Tariff }
@@ -13,6 +14,8 @@ pub data Building {
   pumps: List<Pump> = [],
   standard_daily_liters: Liters = 150,  // A person's use, for an estimate with no history to go by.
 } where households.size > 0, "a building needs a household"
+
+pub Building is Json
 
 // Returns a name that two households have, ignoring case and spaces around it.
 pub fn Building.repeated_name(self) -> Text? {

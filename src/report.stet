@@ -1,0 +1,78 @@
+// Writes a Statement for people to read.
+import decimal { Places }
+import unicode
+import ./billing { Charges, Share, Statement }
+import ./metering { Source }
+
+table Item    | heading: Str {
+  consumption | "Water"
+  common      | "Common"
+  leak        | "Leaks"
+  standing    | "Standing"
+  pumping     | "Pumping"
+}
+
+fn amount(charges: Charges, item: Item) -> Int {
+  match item {
+    :consumption => charges.consumption
+    :common => charges.common
+    :leak => charges.leak
+    :standing => charges.standing
+    :pumping => charges.pumping
+  }
+}
+
+table describe(source: Source) -> Str {
+  :meter    => "meter"
+  :history  => "estimate (history)"
+  :standard => "estimate (standard)"
+}
+
+// A row for each household, and one for the totals. Money has `places` digits after the point.
+pub fn overview(statement: Statement, places: Places) -> Text {
+  shares = statement.shares
+  var rows = List<List<Text>>()
+  rows.push(row("Household", "Reading", "Liters", Item.all.map(item => "{item.heading}"), "Total"))
+  for share in shares {
+    rows.push(
+      row(
+        share.name,
+        describe(share.usage.source),
+        share.usage.liters.with_commas(),
+        Item.all.map(item => money(amount(share.charges, item), places)),
+        money(share.total, places),
+      )
+    )
+  }
+
+  rows.push(
+    row(
+      "All",
+      "",
+      shares.sum(share => share.usage.liters).with_commas(),
+      Item.all.map(item => money(shares.sum(share => amount(share.charges, item)), places)),
+      money(statement.bill, places),
+    )
+  )
+
+  alignments = List.filled_by(rows[0].size, at => if at < 2 { unicode.Align.left } else { :right })
+  "{unicode.format_table(rows, alignments)}\n{remarks(statement)}"
+}
+
+fn row(name: Str, reading: Str, liters: Str, items: [Text], total: Str) -> List<Text> {
+  var cells: List<Text> = [name, reading, liters]
+  cells.extend(items)
+  cells.push(total)
+  cells
+}
+
+fn remarks(statement: Statement) -> Text {
+  var text = "Common use was {volume(statement.common_liters)}, "
+  text += "and leaks took {volume(statement.leaked_liters)}.\n"
+  if statement.estimates_were_cut { text += "The estimates were cut to fit the main meter.\n" }
+  text
+}
+
+fn volume(liters: Int) -> Text { liters.with_noun("liter", "liters") }
+
+fn money(coins: Int, places: Places) -> Text { decimal.text(coins, places).with_commas() }
