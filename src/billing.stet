@@ -1,5 +1,6 @@
 // The library's entry point: `divide` turns a Building into a Statement.
 import json { Json }
+import unicode
 import ./apportion { Weight }
 import ./building { Building, Refusal }
 import ./metering { Balance, Usage }
@@ -25,7 +26,14 @@ pub data Statement {
   shares: List<Share>,  // In the order of the building's households.
 }
 
+pub Share is Json
 pub Statement is Json
+
+// Finds a household's share by its name, ignoring case and spaces around it.
+pub fn Statement.share_of(self, name: Str) -> read Share? {
+  key = unicode.name_key(name)
+  @shares.first_where(share => unicode.name_key(share.name) == key)
+}
 
 // Divides the building's bill among its households, or fails with a Refusal.
 pub fn divide(building: Building) -> Statement {

@@ -11,11 +11,12 @@ import ./report
 // Divides a building's water bill among its households.
 data Options {
   file: cli.FileOrDash,  // the building, as JSON, or - for standard input
+  household: Text?,      // print only this household's share
   json: Bool,            // print JSON, with money in the smallest coin
   places: Places = 2,    // how many decimal places the currency has
 }
 
-Options is cli.Cli { file as "FILE" }
+Options is cli.Cli { file as "FILE", household as "--for NAME" }
 
 // Prints the message on standard error, with any control characters escaped, and returns the code.
 fn report_error(exit_code: u8, message: Str) -> u8 {
@@ -30,7 +31,14 @@ fn main() -> u8 {
 
   building = json.decode_strict<Building>(input) catch e { return report_error(1, "{e}") }
   statement = billing.divide(building) catch e { return report_error(1, "{e}") }
-  output = if options.json {
+  output = if options.household is some(name) {
+    share = statement.share_of(name) else return report_error(1, "no household is named {name}")
+    if options.json {
+      "{json.encode(share)}\n"
+    } else {
+      report.slip(statement, share, options.places)
+    }
+  } else if options.json {
     "{json.encode(statement)}\n"
   } else {
     report.overview(statement, options.places)

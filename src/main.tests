@@ -36,6 +36,30 @@ test "the example's shares are printed as a table" with scenarios {
   })
 }
 
+test "a resident's slip has only their own share" with scenarios {
+  expected = """
+    2A, floor 2, 60 person-days
+    Used 7,800 liters, by estimate (history)
+
+    Water     11.36
+    Common     0.92
+    Leaks      0.62
+    Standing   4.17
+    Pumping    2.12
+    Total     19.19
+
+    The building's bill was 305.85.
+    Common use was 5,000 liters, and leaks took 3,100 liters.
+    """
+
+  with_tool(() => {
+    expect run_command("tower.json --for 2a") == CommandResult { stdout: "{expected}\n" }
+    share = json.decode_strict<billing.Share>(run_command("tower.json --for 2A --json").stdout)
+    expect (share.name, share.total) == ("2A", 1919)
+    expect run_command("tower.json --for 9Z") == refusal("no household is named 9Z")
+  })
+}
+
 test "the JSON output is the library's statement" with scenarios {
   with_tool(() => {
     expect json.decode_strict<billing.Statement>(run_command("tower.json --json").stdout)

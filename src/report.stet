@@ -1,5 +1,6 @@
 // Writes a Statement for people to read.
 import decimal { Places }
+import printf
 import unicode
 import ./billing { Charges, Share, Statement }
 import ./metering { Source }
@@ -57,6 +58,24 @@ pub fn overview(statement: Statement, places: Places) -> Text {
 
   alignments = List.filled_by(rows[0].size, at => if at < 2 { unicode.Align.left } else { :right })
   "{unicode.format_table(rows, alignments)}\n{remarks(statement)}"
+}
+
+// One household's items, with nothing of its neighbors' readings.
+pub fn slip(statement: Statement, share: Share, places: Places) -> Text {
+  var rows = List<List<Text>>()
+  for item in Item.all {
+    rows.push([item.heading, money(amount(share.charges, item), places)])
+  }
+
+  rows.push(["Total", money(share.total, places)])
+
+  usage = share.usage
+  var text = "{printf.replace_control_chars(share.name)}, floor {usage.floor}, "
+  text += "{usage.person_days.with_noun("person-day", "person-days")}\n"
+  text += "Used {volume(usage.liters)}, by {describe(usage.source)}\n\n"
+  text += unicode.format_table(rows, [:left, :right])
+  text += "\nThe building's bill was {money(statement.bill, places)}.\n"
+  text + remarks(statement)
 }
 
 fn row(name: Str, reading: Str, liters: Str, items: [Text], total: Str) -> List<Text> {
