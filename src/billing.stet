@@ -6,6 +6,7 @@ import ./building { Building, Refusal }
 import ./metering { Balance, Usage }
 import ./pumping
 import ./serial
+import ./tariff { cost_of, no_water_costs_nothing }
 import ./units { Coins, Liters }
 
 pub data Charges {
@@ -37,6 +38,26 @@ pub fn Statement.share_of(self, name: Str) -> read Share? {
 
 // Divides the building's bill among its households, or fails with a Refusal.
 pub fn divide(building: Building) -> Statement {
+  claim if succeeds { result.bill == bill_of(building) }
+  claim if succeeds { result.shares.sum(share => share.total) == result.bill }
+  claim if succeeds {
+    every share in result.shares { is_sound(share, building) }
+  }
+
+  claim if succeeds {
+    every a in result.shares {
+      every b in result.shares { less_never_costs_more(a, b) }
+    }
+  }
+
+  // The shares are for the liters that `metering.balance` found, in the building's order.
+  claim if succeeds {
+    metering.balance(building) returns water
+      and result.shares.map(share => share.usage) == water.usages
+      and result.common_liters == water.common_liters
+      and result.leaked_liters == water.leaked_liters
+  }
+
   if building.repeated_name() is some(name) { fail Refusal.repeated_name(name) }
   if building.pumps.find_where(pump => not building.has_use_for(pump)) is some(at) {
     fail Refusal.pump_serves_nobody(at)
@@ -49,22 +70,87 @@ pub fn divide(building: Building) -> Statement {
 
   water = metering.balance(building)
   shares = share_out(building, water, lightest_first(water.usages))
+  spec unsorted = shares
+  in_order = shares.sorted_by(share => share.usage.position)
+  proof order_is_restored(water.usages, unsorted, in_order)
   Statement {
     bill: Int(bill),
     common_liters: water.common_liters,
     leaked_liters: water.leaked_liters,
     estimates_were_cut: water.estimates_were_cut,
-    shares: shares.sorted_by(share => share.usage.position),
+    shares: in_order,
   }
 }
 
+pub spec fn bill_of(building: Building) -> Int {
+  cost_of(building.tariff, building.main_liters)
+    + building.tariff.standing_charge
+    + building.pumps.sum(pump => pump.cost)
+}
+
+// A share has its own household's name, is the sum of its items, and has no pumping on a floor that
+// no pump serves.
+pub spec fn is_sound(share: Share, building: Building) -> Bool {
+  items = share.charges
+  floor = share.usage.floor
+  share.usage.position < building.households.size
+    and share.name == building.households[share.usage.position].name
+    and share.total
+      == items.consumption + items.common + items.leak + items.standing + items.pumping
+    and (items.pumping == 0
+      or any pump in building.pumps { pump.lowest_floor <= floor <= pump.highest_floor })
+}
+
+pub spec fn less_never_costs_more(a: Share, b: Share) -> Bool {
+  if a.usage.floor == b.usage.floor
+      and a.usage.person_days == b.usage.person_days
+      and a.usage.liters < b.usage.liters {
+    a.total <= b.total
+  } else {
+    true
+  }
+}
+
+proof fn order_is_restored(usages: [Usage], shares: [Share], in_order: [Share]) {
+  require every at, usage in usages { usage.position == at }
+  require is_permutation(shares.map(share => share.usage), usages), is_permutation(in_order, shares)
+  require every j in 0..in_order.size {
+    every i in 0..j { in_order[i].usage.position <= in_order[j].usage.position }
+  }
+
+  claim in_order.map(share => share.usage) == usages
+
+  permutation_map(in_order, shares, share => share.usage)
+  permutation_transitive(
+    in_order.map(share => share.usage),
+    shares.map(share => share.usage),
+    usages,
+  )
+  permutation_sorted(in_order.map(share => share.usage), usages, (a, b) => a.position < b.position)
+}
+
 fn lightest_first(usages: [Usage]) -> List<Usage> {
+  claim is_permutation(result, usages)
+
   usages.sorted_by(usage => (usage.liters, usage.position))
 }
 
 // Every item is split in the order of `ranked`, lightest first. That way no item's odd coin can
 // make a lighter user pay more than an otherwise equal neighbor.
 fn share_out(building: Building, water: Balance, ranked: [Usage]) -> List<Share> {
+  claim result.map(share => share.usage) == ranked
+  claim result.sum(share => share.total)
+    == cost_of(
+      building.tariff,
+      water.common_liters + water.leaked_liters + ranked.sum(usage => usage.liters),
+    )
+      + building.tariff.standing_charge
+      + building.pumps.sum(pump => pump.cost)
+  claim every share in result { is_sound(share, building) }
+  claim every a in result {
+    every b in result { less_never_costs_more(a, b) }
+  }
+
   tariff = building.tariff
 
   // Common use and leaks take the tariff's first liters, so that no household's use can raise what
@@ -83,6 +169,20 @@ fn share_out(building: Building, water: Balance, ranked: [Usage]) -> List<Share>
 
   var shares = List<Share>()
   for rank, usage in ranked {
+    invariant shares.size == rank
+    invariant shares.sum(share => share.total)
+      == consumption[..rank].sum()
+        + common[..rank].sum()
+        + leak[..rank].sum()
+        + standing[..rank].sum()
+        + pumped[..rank].sum()
+    invariant every at, share in shares {
+      share.usage == ranked[at]
+        and is_sound(share, building)
+        and share.charges.consumption == consumption[at]
+        and share.total == consumption[at] + common[at] + leak[at] + standing[at] + pumped[at]
+    }
+
     charges = Charges {
       consumption: consumption[rank],
       common: common[rank],
@@ -93,6 +193,24 @@ fn share_out(building: Building, water: Balance, ranked: [Usage]) -> List<Share>
 
     name = building.households[usage.position].name
     shares.push(Share { name, usage, charges, total: charges.total() })
+  }
+
+  prove every j in 0..ranked.size {
+    every i in 0..j { ranked[i].liters <= ranked[j].liters }
+  }
+
+  prove every j in 0..ranked.size {
+    every i in 0..j { leak[i] <= leak[j] and standing[i] <= standing[j] }
+  }
+
+  prove every j in 0..ranked.size {
+    every i in 0..j {
+      if ranked[i].person_days == ranked[j].person_days { common[i] <= common[j] }
+    }
+  }
+
+  prove every j in 0..ranked.size {
+    every i in 0..j { less_never_costs_more(shares[i], shares[j]) }
   }
 
   shares
