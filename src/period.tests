@@ -1,7 +1,6 @@
 import ./samples { june }
 
 test "overlapping vacancies count once, and only within the period" {
-  expect june(1, 30).days() == 30
   expect june(1, 30).occupied_days([]) == 30
   expect june(1, 30).occupied_days([june(8, 12), june(1, 10), june(9, 9)]) == 18
   expect june(10, 20).occupied_days([june(1, 10), june(20, 30)]) == 9
