@@ -1,5 +1,6 @@
 // Works out where the main meter's water went.
-import ./building { Building, Household, PersonDays, Refusal }
+import ./building { Building, CommonUse, Household, PersonDays, Refusal }
+import ./period { days_at_home }
 import ./units { Liters }
 
 // Where a number of liters came from.
@@ -22,7 +23,6 @@ pub data Balance {
 }
 
 // Returns each household's use, in the building's order, and calls whatever is left over a leak.
-// Estimates that come to more than the meters leave unexplained are all cut in proportion.
 pub fn balance(building: Building) -> Balance {
   claim if succeeds {
     result.common_liters + result.leaked_liters + result.usages.sum(usage => usage.liters)
@@ -32,23 +32,35 @@ pub fn balance(building: Building) -> Balance {
   claim if succeeds { result.usages.size == building.households.size }
   claim if succeeds {
     every at, household in building.households {
-      is_true_to(result.usages[at], household) and result.usages[at].position == at
+      is_true_to(result.usages[at], household)
+        and result.usages[at].position == at
+        and result.usages[at].person_days
+          == household.residents * days_at_home(building.period, household.vacant)
     }
   }
 
   claim if succeeds and building.common is :metered(liters) { result.common_liters == liters }
 
-  var usages = List<Usage>()
-  for position in 0..building.households.size {
-    invariant usages.size == position
-    invariant every at in 0..position {
-      is_true_to(usages[at], building.households[at]) and usages[at].position == at
-    }
+  reconcile(readings(building), building.common, building.main_liters)
+}
 
-    usages.push(read_or_estimate(building, position))
+fn readings(building: Building) -> List<Usage> {
+  claim if succeeds { result.size == building.households.size }
+  claim if succeeds {
+    every at in 0..result.size {
+      read_or_estimate(building, at) returns usage and usage == result[at]
+    }
   }
 
-  (common_metered, common_estimated) = match building.common {
+  var usages = List<Usage>()
+  for position in 0..building.households.size { usages.push(read_or_estimate(building, position)) }
+
+  usages
+}
+
+// Estimates that come to more than the meters leave unexplained are all cut in proportion.
+fn reconcile(usages: [Usage], common: CommonUse, main_liters: Liters) -> Balance {
+  (common_metered, common_estimated) = match common {
     :metered(liters) => (liters, 0)
     :estimated(liters) => (0, liters)
   }
@@ -57,11 +69,9 @@ pub fn balance(building: Building) -> Balance {
     + common_metered
   estimated = usages.sum(usage => if usage.source is :meter { 0 } else { i128(usage.liters) })
     + common_estimated
-  if metered > building.main_liters {
-    fail Refusal.meters_exceed_main(metered, building.main_liters)
-  }
+  if metered > main_liters { fail Refusal.meters_exceed_main(metered, main_liters) }
 
-  unexplained = building.main_liters - Int(metered)
+  unexplained = main_liters - Int(metered)
   fitted = usages.map(usage => {
     if usage.source is :meter {
       usage
@@ -73,7 +83,7 @@ pub fn balance(building: Building) -> Balance {
   common_liters = common_metered + fit(common_estimated, estimated, unexplained)
   Balance {
     common_liters,
-    leaked_liters: building.main_liters - common_liters - fitted.sum(usage => usage.liters),
+    leaked_liters: main_liters - common_liters - fitted.sum(usage => usage.liters),
     usages: fitted,
     estimates_were_cut: estimated > unexplained,
   }
@@ -113,4 +123,71 @@ fn read_or_estimate(building: Building, position: Size) -> Usage {
 // Cuts one of several estimates that add up to `total`, so that together they fit in `room`.
 fn fit(estimate: Liters, total: i128, room: Liters) -> Liters {
   if total <= room { estimate } else { Int(i128(estimate) * room / total) }
+}
+
+// `after` is `before`, but with `extra` more liters on one household's meter and on the main one.
+pub spec fn takes_more(before: Building, after: Building, heavy: Int, extra: Int) -> Bool {
+  extra >= 0
+    and 0 <= heavy < before.households.size
+    and after.main_liters == before.main_liters + extra
+    and after.period == before.period
+    and after.tariff == before.tariff
+    and after.common == before.common
+    and after.standard_daily_liters == before.standard_daily_liters
+    and after.households.size == before.households.size
+    and (every at, household in before.households {
+      at == heavy or after.households[at] == household
+    })
+    and before.households[heavy].opening is some(opening)
+    and after.households[heavy].opening == opening
+    and before.households[heavy].closing is some(closing)
+    and after.households[heavy].closing is some(raised)
+    and raised == closing + extra
+}
+
+pub spec fn only_one_rose(before: [Usage], after: [Usage], heavy: Int, extra: Int) -> Bool {
+  0 <= heavy < before.size
+    and after.size == before.size
+    and after[heavy].liters == before[heavy].liters + extra
+    and every at, usage in before { at == heavy or after[at] == usage }
+}
+
+// Water that goes through a household's meter changes no estimate, common use or leak.
+pub proof fn extra_use_stays_put(before: Building, after: Building, heavy: Int, extra: Int) {
+  require takes_more(before, after, heavy, extra)
+  claim if balance(before) returns was and balance(after) returns now {
+    now.common_liters == was.common_liters
+      and now.leaked_liters == was.leaked_liters
+      and only_one_rose(was.usages, now.usages, heavy, extra)
+  }
+
+  if readings(before) returns a and readings(after) returns b {
+    prove only_one_rose(a, b, heavy, extra)
+    reconciles_alike(a, b, before.common, before.main_liters, after.main_liters, heavy)
+  }
+}
+
+proof fn reconciles_alike(
+  a: [Usage],
+  b: [Usage],
+  common: CommonUse,
+  main_a: Liters,
+  main_b: Liters,
+  heavy: Int,
+) {
+  require only_one_rose(a, b, heavy, main_b - main_a),
+    a[heavy].source is :meter,
+    b[heavy].source is :meter
+  claim if reconcile(a, common, main_a) returns was and reconcile(b, common, main_b) returns now {
+    now.common_liters == was.common_liters
+      and now.leaked_liters == was.leaked_liters
+      and only_one_rose(was.usages, now.usages, heavy, main_b - main_a)
+  }
+
+  prove b == a.with_item_at(heavy, b[heavy])
+
+  if reconcile(a, common, main_a) returns was and reconcile(b, common, main_b) returns now {
+    prove only_one_rose(was.usages, now.usages, heavy, main_b - main_a)
+    prove now.usages == was.usages.with_item_at(heavy, now.usages[heavy])
+  }
 }
