@@ -1,4 +1,6 @@
 // The library's entry point: `divide` turns a Building into a Statement.
+part proofs/billing
+
 import json { Json }
 import unicode
 import ./apportion { Weight }
@@ -6,7 +8,7 @@ import ./building { Building, Refusal }
 import ./metering { Balance, Usage }
 import ./pumping
 import ./serial
-import ./tariff { cost_of, no_water_costs_nothing }
+import ./tariff { Tariff, cost_of, no_water_costs_nothing }
 import ./units { Coins, Liters }
 
 pub data Charges {
@@ -58,6 +60,10 @@ pub fn divide(building: Building) -> Statement {
       and result.leaked_liters == water.leaked_liters
   }
 
+  claim if succeeds and metering.balance(building) returns water {
+    is_serial(result.shares, building.tariff, water, lightest_first(water.usages))
+  }
+
   if building.repeated_name() is some(name) { fail Refusal.repeated_name(name) }
   if building.pumps.find_where(pump => not building.has_use_for(pump)) is some(at) {
     fail Refusal.pump_serves_nobody(at)
@@ -69,7 +75,8 @@ pub fn divide(building: Building) -> Statement {
   if bill > Int.max_value() { fail Refusal.bill_too_large }
 
   water = metering.balance(building)
-  shares = share_out(building, water, lightest_first(water.usages))
+  ranked = lightest_first(water.usages)
+  shares = share_out(building, water, ranked)
   spec unsorted = shares
   in_order = shares.sorted_by(share => share.usage.position)
   proof order_is_restored(water.usages, unsorted, in_order)
@@ -111,26 +118,21 @@ pub spec fn less_never_costs_more(a: Share, b: Share) -> Bool {
   }
 }
 
-proof fn order_is_restored(usages: [Usage], shares: [Share], in_order: [Share]) {
-  require every at, usage in usages { usage.position == at }
-  require is_permutation(shares.map(share => share.usage), usages), is_permutation(in_order, shares)
-  require every j in 0..in_order.size {
-    every i in 0..j { in_order[i].usage.position <= in_order[j].usage.position }
+// Each consumption charge is the one that serial cost sharing gives to its household's rank.
+pub spec fn is_serial(shares: [Share], tariff: Tariff, water: Balance, ranked: [Usage]) -> Bool {
+  base = water.common_liters + water.leaked_liters
+  volumes = ranked.map(usage => usage.liters)
+  every share in shares {
+    any rank in 0..ranked.size {
+      share.usage == ranked[rank]
+        and share.charges.consumption == serial.charge_at(tariff, base, volumes, rank)
+    }
   }
-
-  claim in_order.map(share => share.usage) == usages
-
-  permutation_map(in_order, shares, share => share.usage)
-  permutation_transitive(
-    in_order.map(share => share.usage),
-    shares.map(share => share.usage),
-    usages,
-  )
-  permutation_sorted(in_order.map(share => share.usage), usages, (a, b) => a.position < b.position)
 }
 
 fn lightest_first(usages: [Usage]) -> List<Usage> {
   claim is_permutation(result, usages)
+  claim is_ranked(result)
 
   usages.sorted_by(usage => (usage.liters, usage.position))
 }
@@ -146,6 +148,7 @@ fn share_out(building: Building, water: Balance, ranked: [Usage]) -> List<Share>
     )
       + building.tariff.standing_charge
       + building.pumps.sum(pump => pump.cost)
+  claim is_serial(result, building.tariff, water, ranked)
   claim every share in result { is_sound(share, building) }
   claim every a in result {
     every b in result { less_never_costs_more(a, b) }

@@ -21,6 +21,27 @@ pub spec fn paid_by(tariff: Tariff, base: Int, volumes: [Liters], count: Int) ->
   lighter + unpaid / (volumes.size - rank)
 }
 
+pub spec fn charge_at(tariff: Tariff, base: Int, volumes: [Liters], rank: Int) -> Int {
+  paid_by(tariff, base, volumes, rank + 1) - paid_by(tariff, base, volumes, rank)
+}
+
+// What the lightest users pay depends on how many others there are, but not on what those used.
+pub proof fn heavier_users_are_ignored(
+  tariff: Tariff,
+  base: Int,
+  a: [Liters],
+  b: [Liters],
+  count: Int,
+) {
+  require a.size == b.size, 0 <= count <= a.size, every rank in 0..count { a[rank] == b[rank] }
+  claim paid_by(tariff, base, a, count) == paid_by(tariff, base, b, count)
+
+  if count > 0 {
+    heavier_users_are_ignored(tariff, base, a, b, count - 1)
+    prove a[..count - 1] == b[..count - 1]
+  }
+}
+
 // Returns a charge for each of `volumes`, which come lightest first. The first `base` liters of the
 // tariff are paid for in some other way. The whole volume has to fit in Liters, and its cost in
 // Coins.
@@ -32,9 +53,7 @@ pub fn charges(tariff: Tariff, base: Liters, volumes: [Liters]) -> List<Coins> {
     every i in 0..j { result[i] <= result[j] }
   }
 
-  claim every rank in 0..result.size {
-    result[rank] == paid_by(tariff, base, volumes, rank + 1) - paid_by(tariff, base, volumes, rank)
-  }
+  claim every rank in 0..result.size { result[rank] == charge_at(tariff, base, volumes, rank) }
 
   // If the heavier users had used and paid only as much as this one, the charges wouldn't come to
   // more than the cost of that smaller volume.
@@ -58,9 +77,7 @@ pub fn charges(tariff: Tariff, base: Liters, volumes: [Liters]) -> List<Coins> {
       every i in 0..j { amounts[i] <= amounts[j] }
     }
 
-    invariant every i in 0..rank {
-      amounts[i] == paid_by(tariff, base, volumes, i + 1) - paid_by(tariff, base, volumes, i)
-    }
+    invariant every i in 0..rank { amounts[i] == charge_at(tariff, base, volumes, i) }
 
     invariant every i in 0..rank {
       amounts[..i].sum() + amounts[i] * (volumes.size - i)

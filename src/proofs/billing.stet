@@ -1,0 +1,171 @@
+// The proof that a heavier user can't raise a lighter one's charge, and the lemmas that `divide`
+// needs about its sorting.
+part of billing
+
+spec fn comes_before(a: Usage, b: Usage) -> Bool {
+  a.liters < b.liters or (a.liters == b.liters and a.position < b.position)
+}
+
+spec fn is_ranked(usages: [Usage]) -> Bool {
+  every j in 0..usages.size {
+    every i in 0..j { not comes_before(usages[j], usages[i]) }
+  }
+}
+
+// When a household takes more water, the consumption charge of every lighter user stays the same.
+pub proof fn lighter_users_are_unaffected(
+  before: Building,
+  after: Building,
+  heavy: Int,
+  extra: Int,
+  light: Int,
+) {
+  require metering.takes_more(before, after, heavy, extra), 0 <= light < before.households.size
+  claim if divide(before) returns was
+      and divide(after) returns now
+      and was.shares[light].usage.liters < was.shares[heavy].usage.liters {
+    now.shares[light].charges.consumption == was.shares[light].charges.consumption
+  }
+
+  metering.extra_use_stays_put(before, after, heavy, extra)
+  if divide(before) returns was
+      and divide(after) returns now
+      and metering.balance(before) returns a
+      and metering.balance(after) returns b
+      and was.shares[light].usage.liters < was.shares[heavy].usage.liters {
+    spec ranked_a = lightest_first(a.usages)
+    spec ranked_b = lightest_first(b.usages)
+    prove was.shares[light].usage == a.usages[light] and now.shares[light].usage == a.usages[light]
+    prove was.shares[heavy].usage == a.usages[heavy]
+    lighter_ranks_stay(a.usages, b.usages, ranked_a, ranked_b, heavy, extra)
+    same_charge(
+      before.tariff,
+      a.common_liters + a.leaked_liters,
+      ranked_a,
+      ranked_b,
+      a.usages[light],
+      a.usages[heavy].liters,
+    )
+  }
+}
+
+// Everyone who used less than `limit` has the same rank in both lists.
+spec fn agree_below(a: [Usage], b: [Usage], limit: Int) -> Bool {
+  a.size == b.size and every rank in 0..a.size {
+    if a[rank].liters < limit or b[rank].liters < limit { a[rank] == b[rank] }
+  }
+}
+
+spec fn is_strictly_ranked(usages: [Usage]) -> Bool {
+  every j in 0..usages.size {
+    every i in 0..j { comes_before(usages[i], usages[j]) }
+  }
+}
+
+proof fn same_charge(tariff: Tariff, base: Int, a: [Usage], b: [Usage], light: Usage, limit: Int) {
+  require agree_below(a, b, limit), is_strictly_ranked(a), light.liters < limit
+
+  spec volumes_a = a.map(usage => usage.liters)
+  spec volumes_b = b.map(usage => usage.liters)
+  claim every i in 0..a.size {
+    every j in 0..b.size {
+      if a[i] == light and b[j] == light {
+        serial.charge_at(tariff, base, volumes_a, i) == serial.charge_at(tariff, base, volumes_b, j)
+      }
+    }
+  }
+
+  prove every i in 0..a.size {
+    if a[i] == light {
+      serial.charge_at(tariff, base, volumes_a, i) == serial.charge_at(tariff, base, volumes_b, i)
+    }
+  } by {
+    if a[i] == light {
+      serial.heavier_users_are_ignored(tariff, base, volumes_a, volumes_b, i)
+      serial.heavier_users_are_ignored(tariff, base, volumes_a, volumes_b, i + 1)
+    }
+  }
+}
+
+proof fn lighter_ranks_stay(
+  a: [Usage],
+  b: [Usage],
+  ranked_a: [Usage],
+  ranked_b: [Usage],
+  heavy: Int,
+  extra: Int,
+) {
+  require metering.only_one_rose(a, b, heavy, extra), extra >= 0
+  require (every at, usage in a { usage.position == at }),
+    every at, usage in b { usage.position == at }
+  require is_permutation(ranked_a, a),
+    is_permutation(ranked_b, b),
+    is_ranked(ranked_a),
+    is_ranked(ranked_b)
+  claim is_strictly_ranked(ranked_a)
+  claim agree_below(ranked_a, ranked_b, a[heavy].liters)
+
+  spec limit = a[heavy].liters
+  has_no_ties(a, ranked_a)
+  has_no_ties(b, ranked_b)
+  permutation_has_same_items(ranked_a, a)
+  permutation_has_same_items(ranked_b, b)
+  prove every usage in ranked_a {
+    if usage.liters < limit { ranked_b.has(usage) }
+  }
+
+  prove every usage in ranked_b {
+    if usage.liters < limit { ranked_a.has(usage) }
+  }
+
+  first_ranks_agree(ranked_a, ranked_b, limit, a.size)
+}
+
+proof fn has_no_ties(usages: [Usage], ranked: [Usage]) {
+  require (every at, usage in usages { usage.position == at }),
+    is_permutation(ranked, usages),
+    is_ranked(ranked)
+  claim is_strictly_ranked(ranked)
+
+  permutation_distinct(ranked, usages, usage => usage.position)
+}
+
+proof fn first_ranks_agree(a: [Usage], b: [Usage], limit: Int, count: Int) {
+  require is_strictly_ranked(a), is_strictly_ranked(b), a.size == b.size, 0 <= count <= a.size
+  require every usage in a {
+    if usage.liters < limit { b.has(usage) }
+  }
+
+  require every usage in b {
+    if usage.liters < limit { a.has(usage) }
+  }
+
+  claim every rank in 0..count {
+    if a[rank].liters < limit or b[rank].liters < limit { a[rank] == b[rank] }
+  }
+
+  if count > 0 {
+    spec last = count - 1
+    first_ranks_agree(a, b, limit, last)
+    prove if a[last].liters < limit { not comes_before(a[last], b[last]) }
+    prove if b[last].liters < limit { not comes_before(b[last], a[last]) }
+  }
+}
+
+proof fn order_is_restored(usages: [Usage], shares: [Share], in_order: [Share]) {
+  require every at, usage in usages { usage.position == at }
+  require is_permutation(shares.map(share => share.usage), usages), is_permutation(in_order, shares)
+  require every j in 0..in_order.size {
+    every i in 0..j { in_order[i].usage.position <= in_order[j].usage.position }
+  }
+
+  claim in_order.map(share => share.usage) == usages
+
+  permutation_map(in_order, shares, share => share.usage)
+  permutation_transitive(
+    in_order.map(share => share.usage),
+    shares.map(share => share.usage),
+    usages,
+  )
+  permutation_sorted(in_order.map(share => share.usage), usages, (a, b) => a.position < b.position)
+}
