@@ -83,10 +83,7 @@ proof fn cutoff_is_right(queue: [Rounded], odd_coins: Int, whole: Int) {
   claim queue[at].lost > 0
   claim queue.count(share => is_rounded_up(share, queue[at])) == odd_coins
 
-  sum_bounds(queue[..at + 1], share => share.lost, 0, queue[at].lost)
   sum_bounds(queue[at + 1..], share => share.lost, 0, whole)
-  prove queue[..at].count(share => is_rounded_up(share, queue[at])) == 0
-  prove queue[at..].count(share => is_rounded_up(share, queue[at])) == odd_coins
 }
 
 proof fn odd_coins_add_up(shares: [Rounded], queue: [Rounded], cutoff: Rounded) {

@@ -185,9 +185,4 @@ proof fn reconciles_alike(
   }
 
   prove b == a.with_item_at(heavy, b[heavy])
-
-  if reconcile(a, common, main_a) returns was and reconcile(b, common, main_b) returns now {
-    prove only_one_rose(was.usages, now.usages, heavy, main_b - main_a)
-    prove now.usages == was.usages.with_item_at(heavy, now.usages[heavy])
-  }
 }

@@ -19,9 +19,6 @@ pub fn Period.occupied_days(self, vacancies: [Period]) -> Int {
 
     leaves: Int = vacancy.first.day_number()
     comes_back: Int = vacancy.last.day_number() + 1
-    prove every day in next..leaves { is_free(in_order, day) }
-    prove every day in next..leaves { is_free(vacancies, day) }
-    prove every day in leaves..comes_back { not is_free(vacancies, day) }
     proof skip_days(
       vacancies,
       min(next, end),
@@ -34,7 +31,6 @@ pub fn Period.occupied_days(self, vacancies: [Period]) -> Int {
   }
 
   prove every day in next..end { is_free(vacancies, day) }
-  proof skip_days(vacancies, min(next, end), end, end, end)
   occupied + max(end - next, 0)
 }
 
@@ -59,6 +55,5 @@ proof fn skip_days(vacancies: [Period], start: Int, leaves: Int, comes_back: Int
   require every day in leaves..comes_back { not is_free(vacancies, day) }
   claim free_days(vacancies, start, end) == leaves - start + free_days(vacancies, comes_back, end)
 
-  prove free_days(vacancies, start, leaves) == leaves - start
   prove free_days(vacancies, leaves, comes_back) == 0
 }

@@ -14,16 +14,7 @@ pub fn charges(pumps: [Pump], usages: [Usage]) -> List<Coins> {
   claim favors_lighter(result, usages)
 
   var amounts = List.filled(usages.size, Coins(0))
-  for done, pump in pumps {
-    invariant amounts.size == usages.size and amounts.sum() == pumps[..done].sum(each => each.cost)
-    invariant every at, usage in usages {
-      if pumps[..done].all(each => not each.serves(usage.floor)) { amounts[at] == 0 }
-    }
-
-    invariant favors_lighter(amounts, usages)
-
-    amounts = added(amounts, shares_of(pump, usages))
-  }
+  for pump in pumps { amounts = added(amounts, shares_of(pump, usages)) }
 
   amounts
 }

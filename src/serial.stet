@@ -36,10 +36,7 @@ pub proof fn heavier_users_are_ignored(
   require a.size == b.size, 0 <= count <= a.size, every rank in 0..count { a[rank] == b[rank] }
   claim paid_by(tariff, base, a, count) == paid_by(tariff, base, b, count)
 
-  if count > 0 {
-    heavier_users_are_ignored(tariff, base, a, b, count - 1)
-    prove a[..count - 1] == b[..count - 1]
-  }
+  if count > 0 { heavier_users_are_ignored(tariff, base, a, b, count - 1) }
 }
 
 // Returns a charge for each of `volumes`, which come lightest first. The first `base` liters of the

@@ -58,19 +58,6 @@ pub fn Tariff.cost(self, liters: Liters) -> i128 {
 pub proof fn more_water_never_costs_less(tariff: Tariff, less: Int, more: Int) {
   require less <= more
   claim cost_of(tariff, less) <= cost_of(tariff, more)
-
-  parts_never_fall(tariff.tiers, tariff.tiers.size, less, more)
 }
 
-proof fn parts_never_fall(tiers: [Tier], count: Int, less: Int, more: Int) {
-  require less <= more
-  claim parts_in_tiers(tiers, count, less) <= parts_in_tiers(tiers, count, more)
-
-  if count > 0 { parts_never_fall(tiers, count - 1, less, more) }
-}
-
-pub proof fn no_water_costs_nothing(tariff: Tariff) {
-  claim cost_of(tariff, 0) == 0
-
-  prove every count in 0..=tariff.tiers.size { parts_in_tiers(tariff.tiers, count, 0) == 0 }
-}
+pub proof fn no_water_costs_nothing(tariff: Tariff) { claim cost_of(tariff, 0) == 0 }

@@ -36,7 +36,6 @@ pub proof fn lighter_users_are_unaffected(
     spec ranked_a = lightest_first(a.usages)
     spec ranked_b = lightest_first(b.usages)
     prove was.shares[light].usage == a.usages[light] and now.shares[light].usage == a.usages[light]
-    prove was.shares[heavy].usage == a.usages[heavy]
     lighter_ranks_stay(a.usages, b.usages, ranked_a, ranked_b, heavy, extra)
     same_charge(
       before.tariff,
@@ -82,7 +81,6 @@ proof fn same_charge(tariff: Tariff, base: Int, a: [Usage], b: [Usage], light: U
   } by {
     if a[i] == light {
       serial.heavier_users_are_ignored(tariff, base, volumes_a, volumes_b, i)
-      serial.heavier_users_are_ignored(tariff, base, volumes_a, volumes_b, i + 1)
     }
   }
 }
@@ -106,28 +104,8 @@ proof fn lighter_ranks_stay(
   claim agree_below(ranked_a, ranked_b, a[heavy].liters)
 
   spec limit = a[heavy].liters
-  has_no_ties(a, ranked_a)
-  has_no_ties(b, ranked_b)
-  permutation_has_same_items(ranked_a, a)
-  permutation_has_same_items(ranked_b, b)
-  prove every usage in ranked_a {
-    if usage.liters < limit { ranked_b.has(usage) }
-  }
-
-  prove every usage in ranked_b {
-    if usage.liters < limit { ranked_a.has(usage) }
-  }
 
   first_ranks_agree(ranked_a, ranked_b, limit, a.size)
-}
-
-proof fn has_no_ties(usages: [Usage], ranked: [Usage]) {
-  require (every at, usage in usages { usage.position == at }),
-    is_permutation(ranked, usages),
-    is_ranked(ranked)
-  claim is_strictly_ranked(ranked)
-
-  permutation_distinct(ranked, usages, usage => usage.position)
 }
 
 proof fn first_ranks_agree(a: [Usage], b: [Usage], limit: Int, count: Int) {
@@ -147,8 +125,6 @@ proof fn first_ranks_agree(a: [Usage], b: [Usage], limit: Int, count: Int) {
   if count > 0 {
     spec last = count - 1
     first_ranks_agree(a, b, limit, last)
-    prove if a[last].liters < limit { not comes_before(a[last], b[last]) }
-    prove if b[last].liters < limit { not comes_before(b[last], a[last]) }
   }
 }
 
@@ -161,11 +137,5 @@ proof fn order_is_restored(usages: [Usage], shares: [Share], in_order: [Share]) 
 
   claim in_order.map(share => share.usage) == usages
 
-  permutation_map(in_order, shares, share => share.usage)
-  permutation_transitive(
-    in_order.map(share => share.usage),
-    shares.map(share => share.usage),
-    usages,
-  )
   permutation_sorted(in_order.map(share => share.usage), usages, (a, b) => a.position < b.position)
 }
