@@ -13,3 +13,15 @@
 4. I don't pay for a tier that the building wouldn't have reached if nobody had used more than I did.
 5. Every liter on the main meter is counted once, and a meter that was read is never overruled by an estimate.
 6. I don't pay for a pump that doesn't serve my floor.
+
+## Other rules
+- The tariff's cost is rounded once for the whole volume, with half a coin going up. Taxes have to be included in the prices.
+- A consumption charge is rounded down, and heavier users pick up the odd coins, since rules 2 and 3 need that. So the heaviest can pay a few coins more than the exact share, and under 8 more among 1,000 households.
+- The other items are each split to within a coin of the exact share, and so is each pump. In a tie, the heavier user gets the odd coin.
+- Of two households that used exactly the same, the one that's listed later gets any odd coins.
+- An estimate never depends on what the neighbors used, apart from this: estimates (including one for common use) that come to more than the meters leave unexplained are all cut in proportion, and the few liters lost to rounding count as a leak.
+- What an unread household uses beyond its estimate can't be told from a leak, and is shared as one.
+- Nothing is carried between bills. To settle an estimate later, make the next opening reading the last known one plus the liters that were estimated.
+- A vacant apartment pays for leaks, the standing charge and whatever its own meter shows.
+- Common use is split equally if nobody was at home at all, and so is a pump whose floors used no water.
+- These are refused: a tariff whose price falls, a meter that ran backward, a pump that serves nobody, two names that differ only in case or outer spaces, an unknown JSON field, and a bill or an estimate beyond 2^63 - 1.
