@@ -61,7 +61,7 @@ For every building whose bill the library divides:
 - A consumption charge includes nothing of the layers above that household's own use.
 - The households' liters, common use and leaks add up to the main meter, and a meter that was read is billed as read.
 - Person-days leave out exactly the vacant days, even if vacancies overlap.
-- A household on a floor that no pump serves pays no pumping, and no single pump's cost is split onto a floor outside its range.
+- A household on a floor that no pump serves pays no pumping. Which pumps the other households pay for is only tested.
 
 ## What's only tested
 - The sizes of estimates, and that common use, leaks, the standing charge and pumps are divided as the table above says.
