@@ -121,11 +121,10 @@ pub spec fn less_never_costs_more(a: Share, b: Share) -> Bool {
 // Each consumption charge is the one that serial cost sharing gives to its household's rank.
 pub spec fn is_serial(shares: [Share], tariff: Tariff, water: Balance, ranked: [Usage]) -> Bool {
   base = water.common_liters + water.leaked_liters
-  volumes = ranked.map(usage => usage.liters)
+  costs = serial.water_costs(tariff, base, ranked.map(usage => usage.liters))
   every share in shares {
     any rank in 0..ranked.size {
-      share.usage == ranked[rank]
-        and share.charges.consumption == serial.charge_at(tariff, base, volumes, rank)
+      share.usage == ranked[rank] and share.charges.consumption == serial.charge_at(costs, rank)
     }
   }
 }

@@ -12,31 +12,43 @@ pub spec fn volume_at(base: Int, volumes: [Liters], rank: Int) -> Int {
   base + volumes[..rank].sum() + volumes[rank] * (volumes.size - rank)
 }
 
-// What the `count` lightest users pay together.
-pub spec fn paid_by(tariff: Tariff, base: Int, volumes: [Liters], count: Int) -> Int {
-  if count <= 0 or count > volumes.size { return 0 }
-  rank = count - 1
-  lighter = paid_by(tariff, base, volumes, rank)
-  unpaid = cost_of(tariff, volume_at(base, volumes, rank)) - cost_of(tariff, base) - lighter
-  lighter + unpaid / (volumes.size - rank)
+// What the households' water would have cost at each rank's `volume_at`.
+pub spec fn water_costs(tariff: Tariff, base: Int, volumes: [Liters]) -> [Int] {
+  opaque
+
+  claim result.size == volumes.size
+
+  range_list(0, volumes.size).map(rank => {
+    cost_of(tariff, volume_at(base, volumes, rank)) - cost_of(tariff, base)
+  })
 }
 
-pub spec fn charge_at(tariff: Tariff, base: Int, volumes: [Liters], rank: Int) -> Int {
-  paid_by(tariff, base, volumes, rank + 1) - paid_by(tariff, base, volumes, rank)
+// What the `count` lightest users pay together, where `costs` has what there would be to pay if
+// nobody had used more than each household.
+pub spec fn paid_by(costs: [Int], count: Int) -> Int {
+  if count <= 0 or count > costs.size { return 0 }
+  rank = count - 1
+  lighter = paid_by(costs, rank)
+  lighter + (costs[rank] - lighter) / (costs.size - rank)
+}
+
+pub spec fn charge_at(costs: [Int], rank: Int) -> Int {
+  paid_by(costs, rank + 1) - paid_by(costs, rank)
 }
 
 // What the lightest users pay depends on how many others there are, but not on what those used.
-pub proof fn heavier_users_are_ignored(
-  tariff: Tariff,
-  base: Int,
-  a: [Liters],
-  b: [Liters],
-  count: Int,
-) {
+pub proof fn heavier_users_are_ignored(a: [Int], b: [Int], count: Int) {
   require a.size == b.size, 0 <= count <= a.size, every rank in 0..count { a[rank] == b[rank] }
-  claim paid_by(tariff, base, a, count) == paid_by(tariff, base, b, count)
+  claim paid_by(a, count) == paid_by(b, count)
 
-  if count > 0 { heavier_users_are_ignored(tariff, base, a, b, count - 1) }
+  if count > 0 { heavier_users_are_ignored(a, b, count - 1) }
+}
+
+pub proof fn lighter_tops_stay(base: Int, a: [Liters], b: [Liters], count: Int) {
+  require a.size == b.size, 0 <= count <= a.size, every rank in 0..count { a[rank] == b[rank] }
+  claim every rank in 0..count { volume_at(base, a, rank) == volume_at(base, b, rank) } by {
+    prove a[..rank] == b[..rank]
+  }
 }
 
 // Returns a charge for each of `volumes`, which come lightest first. The first `base` liters of the
@@ -50,7 +62,9 @@ pub fn charges(tariff: Tariff, base: Liters, volumes: [Liters]) -> List<Coins> {
     every i in 0..j { result[i] <= result[j] }
   }
 
-  claim every rank in 0..result.size { result[rank] == charge_at(tariff, base, volumes, rank) }
+  claim every rank in 0..result.size {
+    result[rank] == charge_at(water_costs(tariff, base, volumes), rank)
+  }
 
   // If the heavier users had used and paid only as much as this one, the charges wouldn't come to
   // more than the cost of that smaller volume.
@@ -59,47 +73,78 @@ pub fn charges(tariff: Tariff, base: Liters, volumes: [Liters]) -> List<Coins> {
       <= cost_of(tariff, volume_at(base, volumes, rank)) - cost_of(tariff, base)
   }
 
-  var amounts = List<Coins>(), used = base, paid = tariff.cost(base)
+  base_cost = tariff.cost(base)
+  tops = layer_tops(base, volumes)
+  costs = tops.map(top => Coins(Int(tariff.cost(top) - base_cost)))
+  prove every rank in 1..costs.size { costs[rank - 1] <= costs[rank] } by {
+    more_water_never_costs_less(tariff, tops[rank - 1], tops[rank])
+  }
+
+  prove costs == water_costs(tariff, base, volumes)
+  share_layers(costs)
+}
+
+// Returns the building's volume at the top of each household's last layer.
+fn layer_tops(base: Liters, volumes: [Liters]) -> List<Liters> {
+  proved require volumes.is_sorted()
+  claim result.size == volumes.size
+  claim every rank, top in result { top == volume_at(base, volumes, rank) }
+  claim every rank in 1..result.size { result[rank - 1] <= result[rank] }
+
+  var tops = List<Liters>(), used = base
   for rank, volume in volumes {
-    invariant amounts.size == rank and used == base + volumes[..rank].sum()
-    invariant paid == cost_of(tariff, base) + amounts.sum()
-    invariant amounts.sum() == paid_by(tariff, base, volumes, rank)
+    invariant tops.size == rank and used == base + volumes[..rank].sum()
+    invariant every i, top in tops { top == volume_at(base, volumes, i) }
     invariant if rank > 0 {
-      paid + amounts[rank - 1] * (volumes.size - rank)
-        <= cost_of(tariff, used + volumes[rank - 1] * (volumes.size - rank))
+      tops[rank - 1] == used + volumes[rank - 1] * (volumes.size - rank)
     }
 
-    invariant if rank == volumes.size { paid == cost_of(tariff, used) }
+    invariant every i in 1..rank { tops[i - 1] <= tops[i] }
+
+    tops.push(used + volume * (volumes.size - rank))
+    used += volume
+  }
+
+  tops
+}
+
+// Divides the last of `costs`. Each is what there would be to pay if nobody had used more than the
+// household at that rank.
+fn share_layers(costs: [Coins]) -> List<Coins> {
+  proved require every rank in 1..costs.size { costs[rank - 1] <= costs[rank] }
+  claim result.size == costs.size and result.sum() == (costs.last() else 0)
+  claim every j in 0..result.size {
+    every i in 0..j { result[i] <= result[j] }
+  }
+
+  claim every rank in 0..result.size { result[rank] == charge_at(costs, rank) }
+  claim every rank in 0..result.size {
+    result[..rank].sum() + result[rank] * (result.size - rank) <= costs[rank]
+  }
+
+  var amounts = List<Coins>(), paid = 0
+  for rank, cost in costs {
+    invariant amounts.size == rank and paid == amounts.sum() and paid == paid_by(costs, rank)
+    invariant if rank > 0 {
+      paid + amounts[rank - 1] * (costs.size - rank) <= costs[rank - 1]
+    }
+
+    invariant if rank == costs.size { paid == (costs.last() else 0) }
     invariant every j in 0..rank {
       every i in 0..j { amounts[i] <= amounts[j] }
     }
 
-    invariant every i in 0..rank { amounts[i] == charge_at(tariff, base, volumes, i) }
-
+    invariant every i in 0..rank { amounts[i] == charge_at(costs, i) }
     invariant every i in 0..rank {
-      amounts[..i].sum() + amounts[i] * (volumes.size - i)
-        <= cost_of(tariff, volume_at(base, volumes, i)) - cost_of(tariff, base)
-    }
-
-    sharers = volumes.size - rank
-    prove if rank > 0 {
-      cost_of(tariff, used + volumes[rank - 1] * sharers)
-        <= cost_of(tariff, used + volume * sharers)
-    } by {
-      more_water_never_costs_less(
-        tariff,
-        used + volumes[rank - 1] * sharers,
-        used + volume * sharers,
-      )
+      amounts[..i].sum() + amounts[i] * (costs.size - i) <= costs[i]
     }
 
     // Rounding down passes the odd coins on to heavier users. Rounding all the charges together, as
     // by largest remainder, would let a heavier user move a coin onto a lighter one's charge.
-    charge = (tariff.cost(used + volume * sharers) - paid) / sharers
+    charge = (cost - paid) / (costs.size - rank)
     prove if rank > 0 { amounts[rank - 1] <= charge }
-    amounts.push(Int(charge))
+    amounts.push(charge)
     paid += charge
-    used += volume
   }
 
   amounts

@@ -45,6 +45,9 @@ pub proof fn lighter_users_are_unaffected(
       a.usages[light],
       a.usages[heavy].liters,
     )
+    prove after.tariff == before.tariff
+    prove is_serial(was.shares, before.tariff, a, ranked_a)
+    prove is_serial(now.shares, before.tariff, b, ranked_b)
   }
 }
 
@@ -66,21 +69,23 @@ proof fn same_charge(tariff: Tariff, base: Int, a: [Usage], b: [Usage], light: U
 
   spec volumes_a = a.map(usage => usage.liters)
   spec volumes_b = b.map(usage => usage.liters)
+  spec costs_a = serial.water_costs(tariff, base, volumes_a)
+  spec costs_b = serial.water_costs(tariff, base, volumes_b)
   claim every i in 0..a.size {
     every j in 0..b.size {
       if a[i] == light and b[j] == light {
-        serial.charge_at(tariff, base, volumes_a, i) == serial.charge_at(tariff, base, volumes_b, j)
+        serial.charge_at(costs_a, i) == serial.charge_at(costs_b, j)
       }
     }
   }
 
   prove every i in 0..a.size {
-    if a[i] == light {
-      serial.charge_at(tariff, base, volumes_a, i) == serial.charge_at(tariff, base, volumes_b, i)
-    }
+    if a[i] == light { serial.charge_at(costs_a, i) == serial.charge_at(costs_b, i) }
   } by {
     if a[i] == light {
-      serial.heavier_users_are_ignored(tariff, base, volumes_a, volumes_b, i)
+      serial.lighter_tops_stay(base, volumes_a, volumes_b, i + 1)
+      serial.heavier_users_are_ignored(costs_a, costs_b, i + 1)
+      serial.heavier_users_are_ignored(costs_a, costs_b, i)
     }
   }
 }
