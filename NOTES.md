@@ -1,10 +1,7 @@
 # Notes
 
 ## Open questions
-- **Are layers measured per household or per person?** The spec has *households* share each layer, so they're per household, and a "heavier user" is one that used more liters. Sizes count only toward estimates and common use. Layers per person would be kinder to large families, but then a family that uses more than a single neighbor could raise that neighbor's charge, against rule 3.
-- **What does "divided by the floors served" mean?** Here each pump has a cost and a range of floors, and the households on those floors share it by the water that they used. Floors that need two pumps pay toward both.
 - **Who pays when a leak pushes the building into a dearer tier?** Common use and leaks take the tariff's first liters, since everybody shares them. So a leak raises consumption charges too. If it took the last liters, a heavy user would raise what the neighbors pay for it.
-- **What if the private meters add up to more than the main one?** The bill is refused, since a reading must be wrong. Leaving that reading out gets it estimated.
 
 ## Rules that must always hold
 1. Our shares add up to the building's bill, to the smallest coin.
@@ -15,6 +12,7 @@
 6. I don't pay for a pump that doesn't serve my floor.
 
 ## Other rules
+- Layers are per household, so a "heavier user" is one that used more liters. Sizes count only toward estimates and common use.
 - The tariff's cost is rounded once for the whole volume, with half a coin going up. Taxes have to be included in the prices.
 - A consumption charge is rounded down, and heavier users pick up the odd coins, since rules 2 and 3 need that. So the heaviest can pay a few coins more than the exact share, and under 8 more among 1,000 households.
 - The other items are each split to within a coin of the exact share, and so is each pump. In a tie, the heavier user gets the odd coin.
@@ -24,4 +22,4 @@
 - Nothing is carried between bills. To settle an estimate later, make the next opening reading the last known one plus the liters that were estimated.
 - A vacant apartment pays for leaks, the standing charge and whatever its own meter shows.
 - Common use is split equally if nobody was at home at all, and so is a pump whose floors used no water.
-- These are refused: a tariff whose price falls, a meter that ran backward, a pump that serves nobody, two names that differ only in case or outer spaces, an unknown JSON field, and a bill or an estimate beyond 2^63 - 1.
+- These are refused: a tariff whose price falls, a meter that ran backward, private meters that add up to more than the main one, a pump that serves nobody, two names that differ only in case or outer spaces, an unknown JSON field, and a bill or an estimate beyond 2^63 - 1.
