@@ -52,12 +52,20 @@ pub fn divide(building: Building) -> Statement {
     }
   }
 
+  // The leak charges come to what a repair would have saved.
+  claim if succeeds {
+    result.shares.sum(share => share.charges.leak)
+      == cost_of(building.tariff, building.main_liters)
+        - cost_of(building.tariff, building.main_liters - result.leaked_liters)
+  }
+
   // The shares are for the liters that `metering.balance` found, in the building's order.
   claim if succeeds {
     metering.balance(building) returns water
       and result.shares.map(share => share.usage) == water.usages
       and result.common_liters == water.common_liters
       and result.leaked_liters == water.leaked_liters
+      and result.estimates_were_cut == water.estimates_were_cut
   }
 
   claim if succeeds and metering.balance(building) returns water {

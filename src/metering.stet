@@ -186,3 +186,24 @@ proof fn reconciles_alike(
 
   prove b == a.with_item_at(heavy, b[heavy])
 }
+
+// `after` is `before`, but with more water on the main meter that no other meter accounts for. It
+// may have leaked, or gone to households whose meters weren't read.
+pub spec fn takes_more_unread(before: Building, after: Building) -> Bool {
+  after.main_liters >= before.main_liters
+    and after.period == before.period
+    and after.tariff == before.tariff
+    and after.common == before.common
+    and after.standard_daily_liters == before.standard_daily_liters
+    and after.households.size == before.households.size
+    and every at, household in before.households {
+      after.households[at] == household or is_still_unread(household, after.households[at])
+    }
+}
+
+// A reading at just one end of the period may differ, since it measures nothing.
+pub spec fn is_still_unread(before: Household, after: Household) -> Bool {
+  (before.opening is none or before.closing is none)
+    and (after.opening is none or after.closing is none)
+    and after == Household { ..before, opening: after.opening, closing: after.closing }
+}

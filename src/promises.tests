@@ -1,6 +1,6 @@
 // Tries the spec's promises on whole generated buildings. The numbers are small, so that ties, odd
 // coins and cut estimates are common.
-import ./billing { Share, divide }
+import ./billing { Share, Statement, divide }
 import ./building { Building, CommonUse, History, Household, Pump }
 import ./samples { TierStep, june, rising_tariff }
 import ./tariff { Tariff }
@@ -99,6 +99,89 @@ test "taking more leaves lighter users' water charges alone, and never lowers on
     if share.usage.liters >= before[heavy].usage.liters { continue }
     expect after[at].charges
       == billing.Charges { ..share.charges, pumping: after[at].charges.pumping }
+  }
+}
+
+test "unless estimates were cut, more water on the main meter alone changes only Leaks" (
+  draw: Draw,
+  extra: u8,
+) {
+  building = draw.building()
+  before = divide(building)
+  if before.estimates_were_cut { return }
+  after = divide(Building { ..building, main_liters: building.main_liters + extra }).shares
+  for at, share in before.shares {
+    expect after[at].charges == billing.Charges { ..share.charges, leak: after[at].charges.leak }
+  }
+}
+
+// The same building with no leak, and with every estimate as a reading, so that none is cut.
+fn repaired(building: Building, statement: Statement) -> Building {
+  var changed = copy building
+  changed.main_liters -= statement.leaked_liters
+  changed.common = :metered(statement.common_liters)
+  for at, share in statement.shares {
+    changed.households[at].opening = 0
+    changed.households[at].closing = share.usage.liters
+  }
+
+  changed
+}
+
+test "a repair would save just what Leaks shows, and change no other item" (draw: Draw) {
+  building = draw.building()
+  leaking = divide(building)
+  dry = divide(repaired(building, leaking))
+  expect leaking.shares.sum(share => share.charges.leak) == leaking.bill - dry.bill
+  for at, share in leaking.shares {
+    expect dry.shares[at].charges == billing.Charges { ..share.charges, leak: 0 }
+  }
+}
+
+// A household's share of its own layers, if they start above `base` liters. It isn't rounded.
+fn layers_above(base: Int, liters: Int, tariff: Tariff, shares: [Share]) -> F64 {
+  var amount = 0.0, top = base
+  for level in 1..=liters {
+    sharers = shares.count(share => share.usage.liters >= level)
+    amount += price_between(top, top + sharers, tariff) / F64(sharers)
+    top += sharers
+  }
+
+  amount
+}
+
+// The coins for the liters from `low` up to `high`, priced one at a time and not rounded.
+fn price_between(low: Int, high: Int, tariff: Tariff) -> F64 {
+  var parts = 0
+  for liter in low..high {
+    tier = tariff.tiers.last_where(tier => tier.above_liters <= liter) else panic("one starts at 0")
+    parts += tier.price.units
+  }
+
+  F64(parts) / 10_000_000.0
+}
+
+test "Leaks is an equal share of the leaked liters, and what they add to one's own layers" (
+  draw: Draw,
+) {
+  building = draw.building()
+  tariff = building.tariff
+  statement = divide(building)
+  shares = statement.shares
+  common = statement.common_liters
+  above_leak = common + statement.leaked_liters
+  equal_part = price_between(common, above_leak, tariff) / F64(shares.size)
+
+  // Each rounding passes on less than a coin, which the heavier users share. The cost that's being
+  // divided is itself within a coin.
+  var passed_on = 0.0
+  for rank, share in shares.sorted_by(share => (share.usage.liters, share.usage.position)) {
+    liters = share.usage.liters
+    exact = equal_part
+      + layers_above(above_leak, liters, tariff, shares)
+      - layers_above(common, liters, tariff, shares)
+    if rank > 0 { passed_on += 1.0 / F64(shares.size - rank) }
+    expect exact - 1.001 < F64(share.charges.leak) < exact + passed_on + 1.001
   }
 }
 

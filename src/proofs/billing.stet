@@ -51,6 +51,14 @@ pub proof fn lighter_users_are_unaffected(
   }
 }
 
+// Unless estimates were cut, water that no private meter counted changes no consumption charge.
+pub proof fn unread_use_changes_no_consumption(before: Building, after: Building, at: Int) {
+  require metering.takes_more_unread(before, after), 0 <= at < before.households.size
+  claim if divide(before) returns was and divide(after) returns now and not was.estimates_were_cut {
+    now.shares[at].charges.consumption == was.shares[at].charges.consumption
+  }
+}
+
 // Everyone who used less than `limit` has the same rank in both lists.
 spec fn agree_below(a: [Usage], b: [Usage], limit: Int) -> Bool {
   a.size == b.size and every rank in 0..a.size {
