@@ -1,24 +1,27 @@
 # Notes
 
 ## Open questions
-- **Who pays when a leak pushes the building into a dearer tier?** Common use and leaks take the tariff's first liters, since everybody shares them. So a leak raises consumption charges too. If it took the last liters, a heavy user would raise what the neighbors pay for it.
+None.
 
 ## Rules that must always hold
 1. Our shares add up to the building's bill, to the smallest coin.
 2. If I use less than a neighbor who is otherwise like me, I don't pay more.
-3. While common use and leaks stay the same, my consumption charge doesn't rise when a heavier user takes even more.
+3. While common use stays the same and no estimate is cut, my consumption charge doesn't rise when a heavier user takes even more, whether or not their meter was read.
 4. I don't pay for a tier that the building wouldn't have reached if nobody had used more than I did.
 5. Every liter on the main meter is counted once, and a meter that was read is never overruled by an estimate.
 6. I don't pay for a pump that doesn't serve my floor.
+7. When a heavier user takes more through a meter that was read, neither my consumption charge nor my leak charge changes.
+8. The leak charges come to exactly what the leak added to the bill, and no item is negative.
 
 ## Other rules
 - Layers are per household, so a "heavier user" is one that used more liters. Sizes count only toward estimates and common use.
 - The tariff's cost is rounded once for the whole volume, with half a coin going up. Taxes have to be included in the prices.
 - A consumption charge is rounded down, and heavier users pick up the odd coins, since rules 2 and 3 need that. So the heaviest can pay a few coins more than the exact share, and under 8 more among 1,000 households.
+- A leak charge's two parts are rounded down as one, and heavier users pick up the odd coins in the same way. The heaviest also takes the rounding of the bill itself, so up to one coin more. Leak charges can thus differ by a few coins even when all the water has one price.
 - The other items are each split to within a coin of the exact share, and so is each pump. In a tie, the heavier user gets the odd coin.
 - Of two households that used exactly the same, the one that's listed later gets any odd coins.
 - An estimate never depends on what the neighbors used, apart from this: estimates (including one for common use) that come to more than the meters leave unexplained are all cut in proportion, and the few liters lost to rounding count as a leak.
-- What an unread household uses beyond its estimate can't be told from a leak, and is shared as one.
+- What an unread household uses beyond its estimate can't be told from a leak, and is shared as one. Rule 4 counts it as a leak too.
 - Nothing is carried between bills. To settle an estimate later, make the next opening reading the last known one plus the liters that were estimated.
 - A vacant apartment pays for leaks, the standing charge and whatever its own meter shows.
 - Common use is split equally if nobody was at home at all, and so is a pump whose floors used no water.

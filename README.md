@@ -8,12 +8,12 @@ Divides a tower's rising-rate water bill by serial cost sharing. The lightest us
     $ tmp/main examples/tower.json
     Household  Reading              Liters   Water  Common  Leaks  Standing  Pumping   Total
     1A         meter                 3,200    3.84    0.46   0.62      4.16     0.00    9.08
-    1B         meter                14,500   27.82    1.85   0.62      4.17     0.00   34.46
-    2A         estimate (history)    7,800   11.36    0.92   0.62      4.17     2.12   19.19
+    1B         meter                14,500   26.84    1.85   1.59      4.17     0.00   34.45
+    2A         estimate (history)    7,800   10.39    0.92   1.59      4.17     2.12   19.19
     2B         meter                 3,900    4.68    0.46   0.62      4.16     1.06   10.98
-    3A         estimate (standard)  13,500   25.36    1.39   0.62      4.17     5.40   36.94
-    3B         meter                41,000  173.07    0.92   0.62      4.17    16.42  195.20
-    All                             83,900  246.13    6.00   3.72     25.00    25.00  305.85
+    3A         estimate (standard)  13,500   24.39    1.39   1.59      4.17     5.40   36.94
+    3B         meter                41,000  160.80    0.92  12.90      4.17    16.42  195.21
+    All                             83,900  230.94    6.00  18.91     25.00    25.00  305.85
 
     Common use was 5,000 liters, and leaks took 3,100 liters.
 
@@ -36,12 +36,17 @@ A household that lacks either reading is estimated from its person-days, which a
 
 | Item | Is divided |
 |-|-|
-| Water (the consumption charge) | by layers, on the part of the tariff above common use and leaks |
+| Water (the consumption charge) | by layers, which start directly above common use, as if there were no leak |
 | Common use | by person-days |
-| Leaks, and the standing charge | equally |
+| Leaks, which is all that the leak added to the bill | in two parts, shown as one amount: an equal share of the leaked liters, priced directly above common use, and how much more the household's own layers cost above the leak than without it |
+| The standing charge | equally |
 | Each pump | by liters, among the households on the floors that it serves |
 
-[NOTES.md](NOTES.md) has the open questions and the finer rules.
+[NOTES.md](NOTES.md) has the finer rules.
+
+## Limits
+- Estimates that don't fit in the main meter's water are cut. While they're being cut, more water on the main meter raises them all, and nothing shows who took it. So an unread neighbor can then raise the Water of other estimated households, and everybody's if common use is an estimate too.
+- What an unread household takes beyond its estimate counts as a leak. It leaves the neighbors' Water alone, but raises their Leaks, and so their totals.
 
 ## The library
 `billing.divide` takes a `Building`, and returns a `Statement` or fails with a `Refusal`. It does no input or output. [examples/library.stet](examples/library.stet) is a whole program that calls it:
@@ -51,20 +56,22 @@ statement = billing.divide(building)
 for share in statement.shares { Console.print("{share.name} pays {share.total} cents") }
 ```
 
-The parts can be used alone too, such as `serial.charges` for the layers and `metering.balance` for the estimates.
+The parts can be used alone too, such as `serial.charges` and `serial.leak_charges` for the layers, and `metering.balance` for the estimates.
 
 ## What's proved
 For every building whose bill the library divides:
 - The shares add up to the bill, to the coin. The bill is the tariff's cost of the main meter's water, plus the standing charge and the pumps. Each share is the sum of its items.
 - Of two households on the same floor with the same person-days, the one that used less doesn't pay more in total.
-- If more water goes through one household's meter and the main one, and nothing else changes, every lighter user's consumption charge stays exactly the same.
+- If more water goes through one household's meter and the main one, and nothing else changes, every lighter user's Water and Leaks stay exactly the same.
+- If no estimate was cut, and more water goes through the main meter alone, to a leak or an unread household, everybody's Water stays exactly the same.
+- Leaks, over all households, is the cost of the main meter's liters, less the cost of those liters without the leak.
 - A consumption charge includes nothing of the layers above that household's own use.
 - The households' liters, common use and leaks add up to the main meter, and a meter that was read is billed as read.
 - Person-days leave out exactly the vacant days, even if vacancies overlap.
 - A household on a floor that no pump serves pays no pumping. Which pumps the other households pay for is only tested.
 
 ## What's only tested
-- The sizes of estimates, and that common use, leaks, the standing charge and pumps are divided as the table above says.
-- That a consumption charge is within rounding of the exact serial share.
-- Which buildings are refused, and that the others are divided without a panic. Arithmetic is checked for overflow at run time.
+- The sizes of estimates, and that common use, the standing charge and pumps are divided as the table above says.
+- That a household's Water is within rounding of the exact serial share, and its Leaks within rounding of the two parts in the table.
+- Which buildings are refused, and that the others are divided without a panic. Overflow, and that no item is negative, are checked on every call.
 - Reading the JSON, and all that the command prints. A script runs it on 100,000 households, which takes about a second.

@@ -14,7 +14,7 @@ import ./units { Coins, Liters }
 pub data Charges {
   consumption: Coins,  // The households' own water, by serial cost sharing.
   common: Coins,       // By person-days.
-  leak: Coins,         // Equally.
+  leak: Coins,         // What the leak added to the bill, by the same layers.
   standing: Coins,     // Equally.
   pumping: Coins,      // By liters, among the floors that each pump serves.
 }
@@ -126,13 +126,17 @@ pub spec fn less_never_costs_more(a: Share, b: Share) -> Bool {
   }
 }
 
-// Each consumption charge is the one that serial cost sharing gives to its household's rank.
+// Each consumption and leak charge is the one that serial cost sharing gives to its household's
+// rank.
 pub spec fn is_serial(shares: [Share], tariff: Tariff, water: Balance, ranked: [Usage]) -> Bool {
-  base = water.common_liters + water.leaked_liters
-  costs = serial.water_costs(tariff, base, ranked.map(usage => usage.liters))
+  volumes = ranked.map(usage => usage.liters)
+  water_costs = serial.water_costs(tariff, water.common_liters, volumes)
+  leak_costs = serial.leak_costs(tariff, water.common_liters, water.leaked_liters, volumes)
   every share in shares {
     any rank in 0..ranked.size {
-      share.usage == ranked[rank] and share.charges.consumption == serial.charge_at(costs, rank)
+      share.usage == ranked[rank]
+        and share.charges.consumption == serial.charge_at(water_costs, rank)
+        and share.charges.leak == serial.charge_at(leak_costs, rank)
     }
   }
 }
@@ -155,6 +159,11 @@ fn share_out(building: Building, water: Balance, ranked: [Usage]) -> List<Share>
     )
       + building.tariff.standing_charge
       + building.pumps.sum(pump => pump.cost)
+  claim result.sum(share => share.charges.leak)
+    == cost_of(
+      building.tariff,
+      water.common_liters + water.leaked_liters + ranked.sum(usage => usage.liters),
+    ) - cost_of(building.tariff, water.common_liters + ranked.sum(usage => usage.liters))
   claim is_serial(result, building.tariff, water, ranked)
   claim every share in result { is_sound(share, building) }
   claim every a in result {
@@ -163,17 +172,18 @@ fn share_out(building: Building, water: Balance, ranked: [Usage]) -> List<Share>
 
   tariff = building.tariff
 
-  // Common use and leaks take the tariff's first liters, so that no household's use can raise what
-  // the others pay for them.
-  base = water.common_liters + water.leaked_liters
-  common_cost = Int(tariff.cost(water.common_liters))
-  leak_cost = Int(tariff.cost(base)) - common_cost
+  // Common use takes the tariff's first liters, so that no household's use can raise what the
+  // others pay for it. The layers start directly above it, since a leak may be an unread neighbor's
+  // use.
+  base = water.common_liters
+  common_cost = Int(tariff.cost(base))
 
+  volumes = ranked.map(usage => usage.liters)
   equally = ranked.map(_ => Weight(1))
   by_presence = ranked.map(usage => Weight(usage.person_days))
-  consumption = serial.charges(tariff, base, ranked.map(usage => usage.liters))
+  consumption = serial.charges(tariff, base, volumes)
   common = apportion.split(common_cost, apportion.weights_or(by_presence, equally))
-  leak = apportion.split(leak_cost, equally)
+  leak = serial.leak_charges(tariff, base, water.leaked_liters, volumes)
   standing = apportion.split(tariff.standing_charge, equally)
   pumped = pumping.charges(building.pumps, ranked)
 
@@ -186,10 +196,12 @@ fn share_out(building: Building, water: Balance, ranked: [Usage]) -> List<Share>
         + leak[..rank].sum()
         + standing[..rank].sum()
         + pumped[..rank].sum()
+    invariant shares.sum(share => share.charges.leak) == leak[..rank].sum()
     invariant every at, share in shares {
       share.usage == ranked[at]
         and is_sound(share, building)
         and share.charges.consumption == consumption[at]
+        and share.charges.leak == leak[at]
         and share.total == consumption[at] + common[at] + leak[at] + standing[at] + pumped[at]
     }
 

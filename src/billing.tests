@@ -12,13 +12,14 @@ test "a bill is itemized, in the building's order" {
     common: :metered(3500),
   })
 
-  // Above the first 5 m³, the layers cost 700 among three, 1,600 between two, and 4,700 alone.
+  // Above the first 3.5 m³, the layers cost 600 among three, 1,550 between two, and 4,250 alone.
+  // The leak's own 1.5 m³ cost 150, and it makes those layers dearer by 100, 50 and 450.
   expect statement.bill == 8400
   expect statement.shares.map(share => share.name) == ["a", "b", "c"]
   expect statement.shares.map(share => share.charges) == [
-    Charges { consumption: 5734, common: 210, leak: 50, standing: 300, pumping: 0 },
-    Charges { consumption: 233, common: 70, leak: 50, standing: 300, pumping: 0 },
-    Charges { consumption: 1033, common: 70, leak: 50, standing: 300, pumping: 0 },
+    Charges { consumption: 5225, common: 210, leak: 559, standing: 300, pumping: 0 },
+    Charges { consumption: 200, common: 70, leak: 83, standing: 300, pumping: 0 },
+    Charges { consumption: 975, common: 70, leak: 108, standing: 300, pumping: 0 },
   ]
   expect statement.totals() == [6294, 653, 1453]
 }
@@ -57,6 +58,13 @@ test "the largest bill is divided, and one coin more is refused" {
     ..building,
     tariff: Tariff { ..tariff, standing_charge: 1 },
   }) fails Refusal.bill_too_large
+}
+
+test "a leak can take nearly all of the largest bill" {
+  most = Int.max_value()
+  tariff = Tariff { tiers: [Tier { above_liters: 0, price: Price(1000) }] }
+  building = Building { ..tower(most, [metered("a", 3), metered("b", 2)]), tariff }
+  expect divide(building).shares.map(share => share.charges.leak) == [most / 2 - 2, most / 2 - 2]
 }
 
 test "any building is divided or refused, without a panic" (building: Building) {

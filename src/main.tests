@@ -19,12 +19,12 @@ test "the example's shares are printed as a table" with scenarios {
   expected = """
     Household  Reading              Liters   Water  Common  Leaks  Standing  Pumping   Total
     1A         meter                 3,200    3.84    0.46   0.62      4.16     0.00    9.08
-    1B         meter                14,500   27.82    1.85   0.62      4.17     0.00   34.46
-    2A         estimate (history)    7,800   11.36    0.92   0.62      4.17     2.12   19.19
+    1B         meter                14,500   26.84    1.85   1.59      4.17     0.00   34.45
+    2A         estimate (history)    7,800   10.39    0.92   1.59      4.17     2.12   19.19
     2B         meter                 3,900    4.68    0.46   0.62      4.16     1.06   10.98
-    3A         estimate (standard)  13,500   25.36    1.39   0.62      4.17     5.40   36.94
-    3B         meter                41,000  173.07    0.92   0.62      4.17    16.42  195.20
-    All                             83,900  246.13    6.00   3.72     25.00    25.00  305.85
+    3A         estimate (standard)  13,500   24.39    1.39   1.59      4.17     5.40   36.94
+    3B         meter                41,000  160.80    0.92  12.90      4.17    16.42  195.21
+    All                             83,900  230.94    6.00  18.91     25.00    25.00  305.85
 
     Common use was 5,000 liters, and leaks took 3,100 liters.
     """
@@ -41,9 +41,9 @@ test "a resident's slip has only their own share" with scenarios {
     2A, floor 2, 60 person-days
     Used 7,800 liters, by estimate (history)
 
-    Water     11.36
+    Water     10.39
     Common     0.92
-    Leaks      0.62
+    Leaks      1.59
     Standing   4.17
     Pumping    2.12
     Total     19.19

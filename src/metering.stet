@@ -207,3 +207,15 @@ pub spec fn is_still_unread(before: Household, after: Household) -> Bool {
     and (after.opening is none or after.closing is none)
     and after == Household { ..before, opening: after.opening, closing: after.closing }
 }
+
+// Unless estimates were cut, water that only the main meter counted changes nothing but the leak.
+pub proof fn unread_use_is_a_leak(before: Building, after: Building) {
+  require takes_more_unread(before, after)
+  claim if balance(before) returns was
+      and balance(after) returns now
+      and not was.estimates_were_cut {
+    now.common_liters == was.common_liters and now.usages == was.usages
+  }
+
+  if readings(before) returns a and readings(after) returns b { prove a == b }
+}

@@ -84,7 +84,7 @@ test "among otherwise equal households, using less never costs more" (draw: Draw
   }
 }
 
-test "taking more leaves lighter users' water charges alone, and never lowers one's own" (
+test "taking more leaves lighter users' Water and Leaks alone, and never lowers one's own" (
   draw: Draw,
   pick: u8,
   extra: u8,
@@ -188,7 +188,7 @@ test "Leaks is an equal share of the leaked liters, and what they add to one's o
 test "nobody pays for the layers above their own use" (draw: Draw) {
   building = draw.building()
   statement = divide(building)
-  base = statement.common_liters + statement.leaked_liters
+  base = statement.common_liters
   for share in statement.shares {
     liters = share.usage.liters
     capped = statement.shares.sum(other => min(other.usage.liters, liters))

@@ -2,7 +2,9 @@
 //
 // The lightest user's volume is a layer that everybody reached, so everybody shares its cost. The
 // next layer goes up to the second lightest user's volume, and is shared by the others, and so on.
-import ./tariff { Tariff, cost_of, more_water_never_costs_less }
+import ./tariff {
+  Tariff, cost_of, extra_water_never_gets_cheaper, least_cost_of, more_water_never_costs_less,
+}
 import ./units { Coins, Liters }
 
 // What the building would have used if nobody had used more than the household at `rank`.
@@ -20,6 +22,23 @@ pub spec fn water_costs(tariff: Tariff, base: Int, volumes: [Liters]) -> [Int] {
 
   range_list(0, volumes.size).map(rank => {
     cost_of(tariff, volume_at(base, volumes, rank)) - cost_of(tariff, base)
+  })
+}
+
+// What `leaked` more liters add to the cost at each rank's `volume_at`. The last is the real
+// bill's.
+pub spec fn leak_costs(tariff: Tariff, base: Int, leaked: Int, volumes: [Liters]) -> [Int] {
+  opaque
+
+  claim result.size == volumes.size
+
+  range_list(0, volumes.size).map(rank => {
+    top = volume_at(base, volumes, rank)
+    if rank < volumes.size - 1 {
+      least_cost_of(tariff, top, leaked)
+    } else {
+      cost_of(tariff, top + leaked) - cost_of(tariff, top)
+    }
   })
 }
 
@@ -81,6 +100,63 @@ pub fn charges(tariff: Tariff, base: Liters, volumes: [Liters]) -> List<Coins> {
   }
 
   prove costs == water_costs(tariff, base, volumes)
+  share_layers(costs)
+}
+
+// Divides what `leaked` more liters add to the cost of `base` and `volumes`, by the same layers as
+// `charges`. That comes to an equal share of the leaked liters, priced directly above `base`, plus
+// how much more a household's own layers cost above them. Rounding the two as one keeps a charge
+// from going below zero.
+pub fn leak_charges(
+  tariff: Tariff,
+  base: Liters,
+  leaked: Liters,
+  volumes: [Liters],
+) -> List<Coins> {
+  require volumes.is_sorted(), volumes.size > 0
+  claim result.size == volumes.size
+  claim result.sum()
+    == cost_of(tariff, base + volumes.sum() + leaked) - cost_of(tariff, base + volumes.sum())
+  claim every j in 0..result.size {
+    every i in 0..j { result[i] <= result[j] }
+  }
+
+  claim every rank in 0..result.size {
+    result[rank] == charge_at(leak_costs(tariff, base, leaked, volumes), rank)
+  }
+
+  // Nobody pays for the tiers that the leak only reached because of heavier users.
+  claim every rank in 0..result.size {
+    result[..rank].sum() + result[rank] * (result.size - rank)
+      <= cost_of(tariff, volume_at(base, volumes, rank) + leaked)
+        - cost_of(tariff, volume_at(base, volumes, rank))
+  }
+
+  // The heaviest user settles the bill, whichever way it was rounded. The others pay only toward
+  // coins that the leak is sure to add, however much that user took.
+  tops = layer_tops(base, volumes)
+  costs = List.filled_by(tops.size, rank => {
+    top = tops[rank]
+    cost = if rank < tops.size - 1 {
+      tariff.least_cost(top, leaked)
+    } else {
+      tariff.cost(top + leaked) - tariff.cost(top)
+    }
+
+    Coins(Int(cost))
+  })
+
+  prove every rank in 1..costs.size { costs[rank - 1] <= costs[rank] } by {
+    extra_water_never_gets_cheaper(tariff, tops[rank - 1], tops[rank], leaked)
+  }
+
+  prove every rank, top in tops {
+    costs[rank] <= cost_of(tariff, top + leaked) - cost_of(tariff, top)
+  } by {
+    extra_water_never_gets_cheaper(tariff, top, top, leaked)
+  }
+
+  prove costs == leak_costs(tariff, base, leaked, volumes)
   share_layers(costs)
 }
 

@@ -18,6 +18,18 @@ test "no water costs nothing" {
   expect charges(three_tiers(), 500, [0, 0, 1000]) == [0, 0, 100]
 }
 
+test "a leak that costs under a coin is left to the heaviest user, if the bill shows it at all" {
+  // The leak costs half a coin, so whether it adds to the rounded bill is up to the heavy user.
+  expect leak_charges(three_tiers(), 0, 5, [0, 10]) == [0, 1]
+  expect leak_charges(three_tiers(), 0, 5, [0, 15]) == [0, 0]
+}
+
+test "the rounding of the bill can't move a coin of a leak onto a lighter user" {
+  // The leak costs a coin and a half, which the bill rounds either way.
+  expect leak_charges(three_tiers(), 0, 15, [0, 10]) == [0, 2]
+  expect leak_charges(three_tiers(), 0, 15, [0, 15]) == [0, 1]
+}
+
 test "a charge is close to the exact sum of its layers' shares" (
   first_price: u32,
   steps: List<TierStep>,

@@ -44,6 +44,32 @@ pub spec fn cost_of(tariff: Tariff, liters: Int) -> Int {
 pub fn Tariff.cost(self, liters: Liters) -> i128 {
   claim result == cost_of(self, liters)
 
+  (@parts(liters) + parts_per_coin / 2) / parts_per_coin
+}
+
+// The whole coins in the exact price of `extra` liters that come on top of `liters`.
+pub spec fn least_cost_of(tariff: Tariff, liters: Int, extra: Int) -> Int {
+  opaque
+
+  count = tariff.tiers.size
+  (
+    parts_in_tiers(tariff.tiers, count, liters + extra)
+      - parts_in_tiers(tariff.tiers, count, liters)
+  ) / 10_000_000
+}
+
+// Returns coins that `extra` liters are sure to add to the cost of `liters`, or of any larger
+// volume. A difference of two rounded costs wouldn't do, since it can fall by a coin as the volume
+// grows.
+pub fn Tariff.least_cost(self, liters: Liters, extra: Liters) -> i128 {
+  claim result == least_cost_of(self, liters, extra)
+
+  (@parts(liters + extra) - @parts(liters)) / parts_per_coin
+}
+
+fn Tariff.parts(self, liters: Liters) -> i128 {
+  claim result == parts_in_tiers(@tiers, @tiers.size, liters)
+
   var parts: i128 = 0
   for at, tier in @tiers {
     invariant parts == parts_in_tiers(@tiers, at, liters)
@@ -52,7 +78,7 @@ pub fn Tariff.cost(self, liters: Liters) -> i128 {
     if top > tier.above_liters { parts += i128(top - tier.above_liters) * tier.price.units }
   }
 
-  (parts + parts_per_coin / 2) / parts_per_coin
+  parts
 }
 
 pub proof fn more_water_never_costs_less(tariff: Tariff, less: Int, more: Int) {
@@ -61,3 +87,48 @@ pub proof fn more_water_never_costs_less(tariff: Tariff, less: Int, more: Int) {
 }
 
 pub proof fn no_water_costs_nothing(tariff: Tariff) { claim cost_of(tariff, 0) == 0 }
+
+// Since prices only rise, extra water costs no less on top of a larger volume.
+pub proof fn extra_water_never_gets_cheaper(tariff: Tariff, less: Int, more: Int, extra: Int) {
+  require less <= more, extra >= 0
+  claim 0 <= least_cost_of(tariff, less, extra) <= least_cost_of(tariff, more, extra)
+  claim least_cost_of(tariff, more, extra) <= cost_of(tariff, more + extra) - cost_of(tariff, more)
+
+  open_tiers_get_dearer(tariff.tiers, tariff.tiers.size, less, more, extra)
+}
+
+// The parts of a coin that `liters` would cost if the tariff had only its first `count` tiers.
+spec fn parts_in_open_tiers(tiers: [Tier], count: Int, liters: Int) -> Int {
+  require 0 < count <= tiers.size
+
+  last = tiers[count - 1]
+  parts_in_tiers(tiers, count - 1, liters) + max(liters - last.above_liters, 0) * last.price.units
+}
+
+proof fn open_tiers_get_dearer(tiers: [Tier], count: Int, less: Int, more: Int, extra: Int) {
+  require 0 < count <= tiers.size, less <= more, extra >= 0
+  require every at in 1..tiers.size {
+    tiers[at - 1].above_liters < tiers[at].above_liters and tiers[at - 1].price <= tiers[at].price
+  }
+
+  claim 0
+    <= parts_in_open_tiers(tiers, count, less + extra) - parts_in_open_tiers(tiers, count, less)
+    <= parts_in_open_tiers(tiers, count, more + extra) - parts_in_open_tiers(tiers, count, more)
+
+  if count > 1 {
+    open_tiers_get_dearer(tiers, count - 1, less, more, extra)
+    tier_adds_its_rise(tiers, count, less)
+    tier_adds_its_rise(tiers, count, less + extra)
+    tier_adds_its_rise(tiers, count, more)
+    tier_adds_its_rise(tiers, count, more + extra)
+  }
+}
+
+proof fn tier_adds_its_rise(tiers: [Tier], count: Int, liters: Int) {
+  require 1 < count <= tiers.size, tiers[count - 2].above_liters < tiers[count - 1].above_liters
+
+  spec rise = tiers[count - 1].price.units - tiers[count - 2].price.units
+  claim parts_in_open_tiers(tiers, count, liters)
+    == parts_in_open_tiers(tiers, count - 1, liters)
+      + max(liters - tiers[count - 1].above_liters, 0) * rise
+}

@@ -12,7 +12,8 @@ spec fn is_ranked(usages: [Usage]) -> Bool {
   }
 }
 
-// When a household takes more water, the consumption charge of every lighter user stays the same.
+// When a household takes more water through its meter, every lighter user's consumption and leak
+// charges stay the same.
 pub proof fn lighter_users_are_unaffected(
   before: Building,
   after: Building,
@@ -25,6 +26,7 @@ pub proof fn lighter_users_are_unaffected(
       and divide(after) returns now
       and was.shares[light].usage.liters < was.shares[heavy].usage.liters {
     now.shares[light].charges.consumption == was.shares[light].charges.consumption
+      and now.shares[light].charges.leak == was.shares[light].charges.leak
   }
 
   metering.extra_use_stays_put(before, after, heavy, extra)
@@ -39,11 +41,12 @@ pub proof fn lighter_users_are_unaffected(
     lighter_ranks_stay(a.usages, b.usages, ranked_a, ranked_b, heavy, extra)
     same_charge(
       before.tariff,
-      a.common_liters + a.leaked_liters,
+      a.common_liters,
+      a.leaked_liters,
       ranked_a,
       ranked_b,
       a.usages[light],
-      a.usages[heavy].liters,
+      a.usages[heavy],
     )
     prove after.tariff == before.tariff
     prove is_serial(was.shares, before.tariff, a, ranked_a)
@@ -56,6 +59,19 @@ pub proof fn unread_use_changes_no_consumption(before: Building, after: Building
   require metering.takes_more_unread(before, after), 0 <= at < before.households.size
   claim if divide(before) returns was and divide(after) returns now and not was.estimates_were_cut {
     now.shares[at].charges.consumption == was.shares[at].charges.consumption
+  }
+
+  metering.unread_use_is_a_leak(before, after)
+  if divide(before) returns was
+      and divide(after) returns now
+      and metering.balance(before) returns a
+      and metering.balance(after) returns b
+      and not was.estimates_were_cut {
+    spec ranked = lightest_first(a.usages)
+    prove was.shares[at].usage == a.usages[at] and now.shares[at].usage == a.usages[at]
+    prove is_strictly_ranked(ranked)
+    prove is_serial(was.shares, before.tariff, a, ranked)
+    prove is_serial(now.shares, before.tariff, b, ranked)
   }
 }
 
@@ -72,28 +88,48 @@ spec fn is_strictly_ranked(usages: [Usage]) -> Bool {
   }
 }
 
-proof fn same_charge(tariff: Tariff, base: Int, a: [Usage], b: [Usage], light: Usage, limit: Int) {
-  require agree_below(a, b, limit), is_strictly_ranked(a), light.liters < limit
+proof fn same_charge(
+  tariff: Tariff,
+  base: Int,
+  leaked: Int,
+  a: [Usage],
+  b: [Usage],
+  light: Usage,
+  heavy: Usage,
+) {
+  require agree_below(a, b, heavy.liters),
+    is_strictly_ranked(a),
+    a.has(heavy),
+    light.liters < heavy.liters
 
   spec volumes_a = a.map(usage => usage.liters)
   spec volumes_b = b.map(usage => usage.liters)
   spec costs_a = serial.water_costs(tariff, base, volumes_a)
   spec costs_b = serial.water_costs(tariff, base, volumes_b)
+  spec leaks_a = serial.leak_costs(tariff, base, leaked, volumes_a)
+  spec leaks_b = serial.leak_costs(tariff, base, leaked, volumes_b)
   claim every i in 0..a.size {
     every j in 0..b.size {
       if a[i] == light and b[j] == light {
         serial.charge_at(costs_a, i) == serial.charge_at(costs_b, j)
+          and serial.charge_at(leaks_a, i) == serial.charge_at(leaks_b, j)
       }
     }
   }
 
   prove every i in 0..a.size {
-    if a[i] == light { serial.charge_at(costs_a, i) == serial.charge_at(costs_b, i) }
+    if a[i] == light {
+      serial.charge_at(costs_a, i) == serial.charge_at(costs_b, i)
+        and serial.charge_at(leaks_a, i) == serial.charge_at(leaks_b, i)
+    }
   } by {
     if a[i] == light {
       serial.lighter_tops_stay(base, volumes_a, volumes_b, i + 1)
       serial.heavier_users_are_ignored(costs_a, costs_b, i + 1)
       serial.heavier_users_are_ignored(costs_a, costs_b, i)
+      prove i < a.size - 1
+      serial.heavier_users_are_ignored(leaks_a, leaks_b, i + 1)
+      serial.heavier_users_are_ignored(leaks_a, leaks_b, i)
     }
   }
 }
