@@ -65,9 +65,7 @@ pub proof fn heavier_users_are_ignored(a: [Int], b: [Int], count: Int) {
 
 pub proof fn lighter_tops_stay(base: Int, a: [Liters], b: [Liters], count: Int) {
   require a.size == b.size, 0 <= count <= a.size, every rank in 0..count { a[rank] == b[rank] }
-  claim every rank in 0..count { volume_at(base, a, rank) == volume_at(base, b, rank) } by {
-    prove a[..rank] == b[..rank]
-  }
+  claim every rank in 0..count { volume_at(base, a, rank) == volume_at(base, b, rank) }
 }
 
 // Returns a charge for each of `volumes`, which come lightest first. The first `base` liters of the
@@ -96,6 +94,7 @@ pub fn charges(tariff: Tariff, base: Liters, volumes: [Liters]) -> List<Coins> {
   tops = layer_tops(base, volumes)
   costs = tops.map(top => Coins(Int(tariff.cost(top) - base_cost)))
   prove every rank in 1..costs.size { costs[rank - 1] <= costs[rank] } by {
+    // This is why the costs rise.
     more_water_never_costs_less(tariff, tops[rank - 1], tops[rank])
   }
 
@@ -150,12 +149,6 @@ pub fn leak_charges(
     extra_water_never_gets_cheaper(tariff, tops[rank - 1], tops[rank], leaked)
   }
 
-  prove every rank, top in tops {
-    costs[rank] <= cost_of(tariff, top + leaked) - cost_of(tariff, top)
-  } by {
-    extra_water_never_gets_cheaper(tariff, top, top, leaked)
-  }
-
   prove costs == leak_costs(tariff, base, leaked, volumes)
   share_layers(costs)
 }
@@ -201,16 +194,12 @@ fn share_layers(costs: [Coins]) -> List<Coins> {
   var amounts = List<Coins>(), paid = 0
   for rank, cost in costs {
     invariant amounts.size == rank and paid == amounts.sum() and paid == paid_by(costs, rank)
+
+    // There's enough left for everyone else to pay the last charge, so the charges never fall.
     invariant if rank > 0 {
       paid + amounts[rank - 1] * (costs.size - rank) <= costs[rank - 1]
     }
 
-    invariant if rank == costs.size { paid == (costs.last() else 0) }
-    invariant every j in 0..rank {
-      every i in 0..j { amounts[i] <= amounts[j] }
-    }
-
-    invariant every i in 0..rank { amounts[i] == charge_at(costs, i) }
     invariant every i in 0..rank {
       amounts[..i].sum() + amounts[i] * (costs.size - i) <= costs[i]
     }

@@ -72,8 +72,6 @@ fn Tariff.parts(self, liters: Liters) -> i128 {
 
   var parts: i128 = 0
   for at, tier in @tiers {
-    invariant parts == parts_in_tiers(@tiers, at, liters)
-
     top = if @tiers.get(at + 1) is some(next) { min(liters, next.above_liters) } else { liters }
     if top > tier.above_liters { parts += i128(top - tier.above_liters) * tier.price.units }
   }

@@ -48,7 +48,6 @@ pub proof fn lighter_users_are_unaffected(
       a.usages[light],
       a.usages[heavy],
     )
-    prove after.tariff == before.tariff
     prove is_serial(was.shares, before.tariff, a, ranked_a)
     prove is_serial(now.shares, before.tariff, b, ranked_b)
   }
@@ -68,9 +67,7 @@ pub proof fn unread_use_changes_no_consumption(before: Building, after: Building
       and metering.balance(after) returns b
       and not was.estimates_were_cut {
     spec ranked = lightest_first(a.usages)
-    prove was.shares[at].usage == a.usages[at] and now.shares[at].usage == a.usages[at]
     prove is_strictly_ranked(ranked)
-    prove is_serial(was.shares, before.tariff, a, ranked)
     prove is_serial(now.shares, before.tariff, b, ranked)
   }
 }
@@ -126,10 +123,7 @@ proof fn same_charge(
     if a[i] == light {
       serial.lighter_tops_stay(base, volumes_a, volumes_b, i + 1)
       serial.heavier_users_are_ignored(costs_a, costs_b, i + 1)
-      serial.heavier_users_are_ignored(costs_a, costs_b, i)
-      prove i < a.size - 1
       serial.heavier_users_are_ignored(leaks_a, leaks_b, i + 1)
-      serial.heavier_users_are_ignored(leaks_a, leaks_b, i)
     }
   }
 }
