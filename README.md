@@ -45,7 +45,7 @@ A household that lacks either reading is estimated from its person-days, which a
 [NOTES.md](NOTES.md) has the finer rules.
 
 ## Limits
-- Estimates that don't fit in the main meter's water are cut. While they're being cut, more water on the main meter raises them all, and nothing shows who took it. So an unread neighbor can then raise the Water of other estimated households, and everybody's if common use is an estimate too.
+- Estimates that don't fit in the main meter's water are cut. While they're being cut, more water on the main meter raises them all, and nothing shows who took it. So an unread neighbor who takes more can then raise the others' Water.
 - What an unread household takes beyond its estimate counts as a leak. It leaves the neighbors' Water alone, but raises their Leaks, and so their totals.
 
 ## The library

@@ -41,6 +41,15 @@ pub fn balance(building: Building) -> Balance {
 
   claim if succeeds and building.common is :metered(liters) { result.common_liters == liters }
 
+  // Estimates count as cut just when the main meter has too little water for them.
+  claim if succeeds and readings(building) returns uncut {
+    common = match building.common {
+      :metered(liters) | :estimated(liters) => liters
+    }
+
+    result.estimates_were_cut == (common + uncut.sum(usage => usage.liters) > building.main_liters)
+  }
+
   reconcile(readings(building), building.common, building.main_liters)
 }
 
