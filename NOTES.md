@@ -20,6 +20,7 @@ None.
 - A leak charge's two parts are rounded down as one, and heavier users pick up the odd coins in the same way. The heaviest also takes the rounding of the bill itself, so up to one coin more. Leak charges can thus differ by a few coins even when all the water has one price.
 - The other items are each split to within a coin of the exact share, and so is each pump. In a tie, the heavier user gets the odd coin.
 - Of two households that used exactly the same, the one that's listed later gets any odd coins.
+- An estimate from a history is rounded to the nearest liter, with half a liter going up.
 - An estimate never depends on what the neighbors used, apart from this: estimates (including one for common use) that come to more than the meters leave unexplained are all cut in proportion, and the few liters lost to rounding count as a leak.
 - What an unread household uses beyond its estimate can't be told from a leak, and is shared as one. Rule 4 counts it as a leak too.
 - Nothing is carried between bills. To settle an estimate later, make the next opening reading the last known one plus the liters that were estimated.

@@ -1,0 +1,77 @@
+// Draws whole buildings from a seed, for the tests that compare them with a plain model. Most
+// numbers are small, so that ties, odd coins and cut estimates are common.
+import random { Rng }
+import time
+import ./building { Building, CommonUse, History, Household, Pump }
+import ./period { Period }
+import ./tariff { Price, Tariff, Tier }
+
+// Returns a building that has no mistake in it.
+pub fn sound_building(seed: u64) -> Building {
+  var rng = random.new(seed)
+
+  // The largest scale makes products of liters and coins that don't fit in an Int.
+  scale = [3, 40, 20_000, 1_000_000_000_000][rng.below(4)]
+  var households = List<Household>()
+  for at in 0..=rng.below(8) { households.push(household(edit rng, "flat {at}", scale)) }
+
+  var pumps = List<Pump>()
+  for _ in 0..rng.below(4) {
+    floor = households[rng.below(households.size)].floor
+    pumps.push(Pump {
+      lowest_floor: floor - rng.below(3),
+      highest_floor: floor + rng.below(3),
+      cost: rng.below(scale * 3),
+    })
+  }
+
+  common = rng.below(scale)
+  is_common_metered = rng.below(2) == 0
+  metered = households.sum(household => metered_liters(household) else 0)
+    + if is_common_metered { common } else { 0 }
+  Building {
+    period: period(edit rng),
+    tariff: tariff(edit rng, scale),
+    main_liters: metered + if rng.below(8) == 0 { 0 } else { rng.below(scale * 4) },
+    common: if is_common_metered { CommonUse.metered(common) } else { :estimated(common) },
+    households,
+    pumps,
+    standard_daily_liters: rng.below(scale / 30 + 2),
+  }
+}
+
+pub fn metered_liters(household: Household) -> Int? {
+  (try household.closing) - (try household.opening)
+}
+
+fn household(edit rng: Rng, name: Str, scale: Int) -> Household {
+  var drawn = Household { name, floor: rng.below(5) - 1, residents: u32(rng.below(4)) }
+  opening = rng.below(scale)
+  if rng.below(5) > 0 { drawn.opening = opening }
+  if rng.below(5) > 0 { drawn.closing = opening + rng.below(scale) }
+  for _ in 0..rng.below(3) { drawn.vacant.push(period(edit rng)) }
+  if rng.below(2) == 0 {
+    drawn.history = History { liters: rng.below(scale), person_days: 1 + rng.below(40) }
+  }
+
+  drawn
+}
+
+// These reach across a leap day.
+fn period(edit rng: Rng) -> Period {
+  first =
+    time.Date { year: 2028, month: 2, day: 1 }.plus_days(rng.below(40)) else panic("it's near")
+  Period { first, last: first.plus_days(rng.below(30)) else panic("it's near") }
+}
+
+// Each tier costs up to three coins a liter more than the one before.
+fn tariff(edit rng: Rng, scale: Int) -> Tariff {
+  var tiers = List<Tier>(), above_liters = 0, units = 0
+  for _ in 0..=rng.below(4) {
+    units += if rng.below(2) == 0 { rng.below(30_000_000) } else { rng.below(6) * 5_000_000 }
+    tiers.push(Tier { above_liters, price: Price.units(units) })
+    above_liters += 1 + rng.below(scale * 2)
+  }
+
+  Tariff { tiers, standing_charge: rng.below(scale * 3) }
+}

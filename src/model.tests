@@ -1,0 +1,208 @@
+// A slow, plain version of the library, written from README.md and NOTES.md. It calls none of the
+// library's functions, so that a slip in one of those can't hide in both.
+import ./billing { Charges, Share, Statement, divide }
+import ./building { Building, Household, Pump }
+import ./draws { metered_liters, sound_building }
+import ./metering { Source, Usage }
+import ./period { Period }
+import ./tariff { Tariff }
+
+fn person_days(household: Household, period: Period) -> Int {
+  days = period.first.through(period.last)
+  Int(household.residents)
+    * days.count(day => not household.vacant.any(away => away.first <= day <= away.last))
+}
+
+// What a household's meter shows, or else its estimate before any cut.
+fn uncut_liters(household: Household, building: Building) -> (i128, Source) {
+  if metered_liters(household) is some(liters) { return (liters, :meter) }
+  present = i128(person_days(household, building.period))
+  history = household.history else return (present * building.standard_daily_liters, :standard)
+  exact = present * history.liters
+  is_nearer_next = exact % history.person_days * 2 >= history.person_days
+  (exact / history.person_days + if is_nearer_next { 1 } else { 0 }, :history)
+}
+
+fn all_metered(building: Building) -> i128 {
+  building.households.sum(household => i128(metered_liters(household) else 0))
+    + if building.common is :metered(liters) { liters } else { 0 }
+}
+
+data Water { usages: List<Usage>, common: Int, leaked: Int, was_cut: Bool }
+
+fn water_of(building: Building) -> Water {
+  uncut = building.households.map(household => uncut_liters(household, building))
+  (common, is_common_metered) = match building.common {
+    :metered(liters) => (liters, true)
+    :estimated(liters) => (liters, false)
+  }
+
+  room = building.main_liters - all_metered(building)
+  wanted = uncut.sum(((liters, _)) => liters) + common - all_metered(building)
+  was_cut = wanted > room
+  var usages = List<Usage>()
+  for position, household in building.households {
+    (liters, source) = uncut[position]
+    usages.push(Usage {
+      position,
+      floor: household.floor,
+      person_days: person_days(household, building.period),
+      liters: Int(if was_cut and source != :meter { liters * room / wanted } else { liters }),
+      source,
+    })
+  }
+
+  fitted = if was_cut and not is_common_metered { Int(room * common / wanted) } else { common }
+  leaked = building.main_liters - fitted - usages.sum(usage => usage.liters)
+  Water { usages, common: fitted, leaked, was_cut }
+}
+
+// In ten-millionths of a coin. Each tier adds its rise in price to all the liters above its start.
+fn exact_cost(tariff: Tariff, liters: Int) -> i128 {
+  var cost: i128 = 0, price_below = 0
+  for tier in tariff.tiers {
+    cost += i128(max(liters - tier.above_liters, 0)) * (tier.price.units - price_below)
+    price_below = tier.price.units
+  }
+
+  cost
+}
+
+fn cost(tariff: Tariff, liters: Int) -> i128 {
+  (exact_cost(tariff, liters) + 5_000_000) / 10_000_000
+}
+
+fn bill(building: Building) -> i128 {
+  cost(building.tariff, building.main_liters)
+    + building.tariff.standing_charge
+    + building.pumps.sum(pump => i128(pump.cost))
+}
+
+// Rounds each share down, and hands out the odd coins one at a time: to whoever lost most, then to
+// the heavier user, and then to the one that's listed later.
+fn in_proportion(amount: Int, usages: [Usage], weight: fn(Usage) -> Int) -> List<Int> {
+  whole = usages.sum(usage => i128(weight(usage)))
+  var shares = usages.map(usage => Int(i128(amount) * weight(usage) / whole))
+  while shares.sum() < amount {
+    next = usages.find_max_by(usage => {
+      lost = i128(amount) * weight(usage) - whole * shares[usage.position]
+      (lost, usage.liters, usage.position)
+    }) else panic("a building has a household")
+
+    shares[next] += 1
+  }
+
+  shares
+}
+
+fn reaches(pump: Pump, floor: Int) -> Bool {
+  not (floor < pump.lowest_floor or floor > pump.highest_floor)
+}
+
+fn pump_shares(pump: Pump, usages: [Usage]) -> List<Int> {
+  was_used = usages.any(usage => reaches(pump, usage.floor) and usage.liters > 0)
+  in_proportion(pump.cost, usages, usage => {
+    if not reaches(pump, usage.floor) { 0 } else if was_used { usage.liters } else { 1 }
+  })
+}
+
+// Lightest first, each pays an equal part, rounded down, of what would be left to pay if nobody had
+// used more. `to_pay` gets that volume of the households' water, and whether this is the last
+// payer.
+fn by_layers(usages: [Usage], to_pay: fn(Int, Bool) -> i128) -> List<Int> {
+  var shares = usages.map(_ => 0), payers = usages.size
+  for usage in usages.sorted_by(usage => (usage.liters, usage.position)) {
+    volume = usages.sum(other => min(other.liters, usage.liters))
+    shares[usage.position] = (Int(to_pay(volume, payers == 1)) - shares.sum()) / payers
+    payers -= 1
+  }
+
+  shares
+}
+
+fn statement_of(building: Building) -> Statement {
+  tariff = building.tariff
+  Water { usages, common, leaked, was_cut } = water_of(building)
+  consumption =
+    by_layers(usages, (volume, _) => { cost(tariff, common + volume) - cost(tariff, common) })
+
+  leaks = by_layers(usages, (volume, is_last) => {
+    dry = common + volume
+    if is_last { return cost(tariff, dry + leaked) - cost(tariff, dry) }
+    (exact_cost(tariff, dry + leaked) - exact_cost(tariff, dry)) / 10_000_000
+  })
+
+  was_anyone_home = usages.any(usage => usage.person_days > 0)
+  commons = in_proportion(Int(cost(tariff, common)), usages, usage => {
+    if was_anyone_home { usage.person_days } else { 1 }
+  })
+
+  standing = in_proportion(tariff.standing_charge, usages, _ => 1)
+  pumps = building.pumps.map(pump => pump_shares(pump, usages))
+  shares = usages.map(usage => {
+    at = usage.position
+    pumping = pumps.sum(amounts => amounts[at])
+    Share {
+      name: building.households[at].name,
+      usage,
+      charges: Charges {
+        consumption: consumption[at],
+        common: commons[at],
+        leak: leaks[at],
+        standing: standing[at],
+        pumping,
+      },
+      total: consumption[at] + commons[at] + leaks[at] + standing[at] + pumping,
+    }
+  })
+
+  Statement {
+    bill: Int(bill(building)),
+    common_liters: common,
+    leaked_liters: leaked,
+    estimates_were_cut: was_cut,
+    shares,
+  }
+}
+
+test "a sound building gets the plain model's statement, to the liter and the coin" (seed: u64) {
+  building = sound_building(seed)
+  expect divide(building) == statement_of(building)
+}
+
+test "so do 3,000 fixed ones, which reach each of the finer rules" {
+  var seen = Map<Text, Int>()
+  for seed in 0..3000 {
+    building = sound_building(u64(seed))
+    statement = statement_of(building)
+    expect divide(building) == statement
+    for rule in rules_reached(building, statement) { seen.increment(rule) }
+  }
+
+  expect seen.size == 8
+  expect seen.filter((_, times) => times < 10).size == 0
+}
+
+fn rules_reached(building: Building, statement: Statement) -> List<Str> {
+  usages = statement.shares.map(share => share.usage)
+  was_cut = statement.estimates_were_cut
+  var rules = List<Str>()
+  if was_cut and building.common is :estimated(_) { rules.push("common use is cut") }
+  if was_cut and statement.leaked_liters > 0 { rules.push("a cut loses some liters") }
+  if not was_cut and usages.any(usage => usage.source != :meter and usage.liters > 0) {
+    rules.push(if statement.leaked_liters == 0 { "estimates just fit" } else { "estimates fit" })
+  }
+
+  if usages.size > 1 and usages.all(usage => usage.person_days == 0) { rules.push("nobody's home") }
+  if Set.of(usages.map(usage => Int(usage.liters))).size < usages.size { rules.push("a tie") }
+  for pump in building.pumps {
+    served = usages.filter(usage => reaches(pump, usage.floor))
+    others = statement.shares.filter(share => not reaches(pump, share.usage.floor))
+    if served.size > 1 and served.all(usage => usage.liters == 0) { rules.push("an idle pump") }
+    if others.any(share => share.charges.pumping > 0) {
+      rules.push("only some pumps serve a floor")
+    }
+  }
+
+  rules
+}
