@@ -47,6 +47,8 @@ test "no odd coin falls on the lighter of two equal households" {
 
 test "a household that's listed twice is refused" {
   expect divide(tower(9, [unread("1a"), unread("1A ")])) fails Refusal.repeated_name("1A ")
+  expect divide(tower(9, [unread("É"), unread("é")])) fails Refusal.repeated_name("é")
+  expect divide(tower(9, [unread("e"), unread("é"), unread("1 a"), unread("1a")])) succeeds
 }
 
 test "the largest bill is divided, and one coin more is refused" {

@@ -83,6 +83,15 @@ test "a mistake in the building is explained" with scenarios {
       == refusal("no household is on the floors that pump 2 serves")
     expect run_changed("92000", "9")
       == refusal("the building's own meters add up to 67600 liters, but the main meter has only 9")
+
+    most = Int.max_value()
+    expect run_changed(`8060, "person_days": 62`, "{most}, \"person_days\": 1")
+      == refusal("the estimate for 2A is too large to count")
+    expect run_changed("2500", "{most}") == refusal("the bill is too large to count")
+    expect run_changed(`"lowest_floor": 2`, `"lowest_floor": 4`)
+      == refusal(`"pumps[0]": a pump's lowest floor can't be above its highest`)
+    expect run_changed(`"person_days": 62`, `"person_days": 0`)
+      == refusal(`"households[2].history": a history needs at least one person-day`)
   })
 }
 
@@ -97,6 +106,15 @@ test "a file that can't be read exits with 2" with scenarios {
   with_tool(() => {
     expect run_command("x")
       == CommandResult { exit_code: 2, stderr: "one-meter: \"x\": no such file or folder\n" }
+  })
+}
+
+test "a wrong option exits with 2, and prints no shares" with scenarios {
+  with_tool(() => {
+    for arguments in ["", "tower.json --fro 2A", "tower.json --places many"] {
+      answer = run_command(arguments)
+      expect (answer.exit_code, answer.stdout) == (2, "")
+    }
   })
 }
 

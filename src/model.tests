@@ -7,14 +7,14 @@ import ./metering { Source, Usage }
 import ./period { Period }
 import ./tariff { Tariff }
 
-fn person_days(household: Household, period: Period) -> Int {
+pub fn person_days(household: Household, period: Period) -> Int {
   days = period.first.through(period.last)
   Int(household.residents)
     * days.count(day => not household.vacant.any(away => away.first <= day <= away.last))
 }
 
 // What a household's meter shows, or else its estimate before any cut.
-fn uncut_liters(household: Household, building: Building) -> (i128, Source) {
+pub fn uncut_liters(household: Household, building: Building) -> (i128, Source) {
   if metered_liters(household) is some(liters) { return (liters, :meter) }
   present = i128(person_days(household, building.period))
   history = household.history else return (present * building.standard_daily_liters, :standard)
@@ -23,7 +23,7 @@ fn uncut_liters(household: Household, building: Building) -> (i128, Source) {
   (exact / history.person_days + if is_nearer_next { 1 } else { 0 }, :history)
 }
 
-fn all_metered(building: Building) -> i128 {
+pub fn all_metered(building: Building) -> i128 {
   building.households.sum(household => i128(metered_liters(household) else 0))
     + if building.common is :metered(liters) { liters } else { 0 }
 }
@@ -72,7 +72,7 @@ fn cost(tariff: Tariff, liters: Int) -> i128 {
   (exact_cost(tariff, liters) + 5_000_000) / 10_000_000
 }
 
-fn bill(building: Building) -> i128 {
+pub fn bill(building: Building) -> i128 {
   cost(building.tariff, building.main_liters)
     + building.tariff.standing_charge
     + building.pumps.sum(pump => i128(pump.cost))
@@ -95,7 +95,7 @@ fn in_proportion(amount: Int, usages: [Usage], weight: fn(Usage) -> Int) -> List
   shares
 }
 
-fn reaches(pump: Pump, floor: Int) -> Bool {
+pub fn reaches(pump: Pump, floor: Int) -> Bool {
   not (floor < pump.lowest_floor or floor > pump.highest_floor)
 }
 
@@ -120,7 +120,7 @@ fn by_layers(usages: [Usage], to_pay: fn(Int, Bool) -> i128) -> List<Int> {
   shares
 }
 
-fn statement_of(building: Building) -> Statement {
+pub fn statement_of(building: Building) -> Statement {
   tariff = building.tariff
   Water { usages, common, leaked, was_cut } = water_of(building)
   consumption =
