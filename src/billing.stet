@@ -72,6 +72,10 @@ pub fn divide(building: Building) -> Statement {
     is_serial(result.shares, building.tariff, water, lightest_first(water.usages))
   }
 
+  claim if succeeds and metering.balance(building) returns water {
+    is_apportioned(result.shares, building, water, lightest_first(water.usages))
+  }
+
   if building.repeated_name() is some(name) { fail Refusal.repeated_name(name) }
   if building.pumps.find_where(pump => not building.has_use_for(pump)) is some(at) {
     fail Refusal.pump_serves_nobody(at)
@@ -141,6 +145,34 @@ pub spec fn is_serial(shares: [Share], tariff: Tariff, water: Balance, ranked: [
   }
 }
 
+// Common use is divided by person-days, the standing charge equally, and each pump among the floors
+// that it serves. `ranked` decides who gets an odd coin in a tie.
+pub spec fn is_apportioned(
+  shares: [Share],
+  building: Building,
+  water: Balance,
+  ranked: [Usage],
+) -> Bool {
+  common_cost = cost_of(building.tariff, water.common_liters)
+  every share in shares {
+    any rank in 0..ranked.size {
+      share.usage == ranked[rank]
+        and share.charges.common == apportion.share_at(common_cost, presence(ranked), rank)
+        and share.charges.standing
+          == apportion.share_at(building.tariff.standing_charge, ranked.map(_ => Weight(1)), rank)
+        and share.charges.pumping == pumping.owed(building.pumps, ranked, rank)
+    }
+  }
+}
+
+// Each household's person-days, or equal weights if nobody was at home.
+spec fn presence(usages: [Usage]) -> [Weight] {
+  opaque
+
+  was_anyone_home = usages.any(usage => usage.person_days > 0)
+  usages.map(usage => Weight(if was_anyone_home { usage.person_days } else { 1 }))
+}
+
 fn lightest_first(usages: [Usage]) -> List<Usage> {
   claim is_permutation(result, usages)
   claim is_ranked(result)
@@ -165,6 +197,7 @@ fn share_out(building: Building, water: Balance, ranked: [Usage]) -> List<Share>
       water.common_liters + water.leaked_liters + ranked.sum(usage => usage.liters),
     ) - cost_of(building.tariff, water.common_liters + ranked.sum(usage => usage.liters))
   claim is_serial(result, building.tariff, water, ranked)
+  claim is_apportioned(result, building, water, ranked)
   claim every share in result { is_sound(share, building) }
   claim every a in result {
     every b in result { less_never_costs_more(a, b) }
@@ -186,6 +219,7 @@ fn share_out(building: Building, water: Balance, ranked: [Usage]) -> List<Share>
   leak = serial.leak_charges(tariff, base, water.leaked_liters, volumes)
   standing = apportion.split(tariff.standing_charge, equally)
   pumped = pumping.charges(building.pumps, ranked)
+  prove apportion.weights_or(by_presence, equally) == presence(ranked)
 
   var shares = List<Share>()
   for rank, usage in ranked {
@@ -201,7 +235,10 @@ fn share_out(building: Building, water: Balance, ranked: [Usage]) -> List<Share>
       share.usage == ranked[at]
         and is_sound(share, building)
         and share.charges.consumption == consumption[at]
+        and share.charges.common == common[at]
         and share.charges.leak == leak[at]
+        and share.charges.standing == standing[at]
+        and share.charges.pumping == pumped[at]
         and share.total == consumption[at] + common[at] + leak[at] + standing[at] + pumped[at]
     }
 

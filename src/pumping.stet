@@ -11,12 +11,44 @@ pub fn charges(pumps: [Pump], usages: [Usage]) -> List<Coins> {
     if pumps.all(pump => not pump.serves(usage.floor)) { result[at] == 0 }
   }
 
+  claim every at, amount in result { amount == owed(pumps, usages, at) }
   claim favors_lighter(result, usages)
 
   var amounts = List.filled(usages.size, Coins(0))
-  for pump in pumps { amounts = added(amounts, shares_of(pump, usages)) }
+  for done, pump in pumps {
+    invariant amounts.size == usages.size
+    invariant every at, amount in amounts { amount == owed(pumps[..done], usages, at) }
+
+    amounts = added(amounts, shares_of(pump, usages))
+  }
 
   amounts
+}
+
+// A household's shares of the pumps that serve its floor. The others don't come into it.
+pub spec fn owed(pumps: [Pump], usages: [Usage], at: Int) -> Int {
+  require 0 <= at < usages.size
+
+  serving(pumps, usages[at].floor)
+    .sum(pump => { apportion.share_at(pump.cost, weights(pump, usages), at) })
+}
+
+pub spec fn serving(pumps: [Pump], floor: Int) -> [Pump] {
+  pumps.filter(pump => is_served(floor, pump))
+}
+
+pub spec fn is_served(floor: Int, pump: Pump) -> Bool {
+  pump.lowest_floor <= floor <= pump.highest_floor
+}
+
+// A pump is divided by liters among the floors that it serves, or equally if they used no water.
+spec fn weights(pump: Pump, usages: [Usage]) -> [Weight] {
+  opaque
+
+  was_used = usages.any(usage => is_served(usage.floor, pump) and usage.liters > 0)
+  usages.map(usage => {
+    Weight(if not is_served(usage.floor, pump) { 0 } else if was_used { usage.liters } else { 1 })
+  })
 }
 
 // Of two households on a floor, one that comes first and used no more pays no more.
@@ -36,10 +68,15 @@ fn shares_of(pump: Pump, usages: [Usage]) -> List<Coins> {
     if usage.floor < pump.lowest_floor or usage.floor > pump.highest_floor { result[at] == 0 }
   }
 
+  claim every at, share in result {
+    share == apportion.share_at(pump.cost, weights(pump, usages), at)
+  }
+
   claim favors_lighter(result, usages)
 
   by_use = usages.map(usage => Weight(if pump.serves(usage.floor) { usage.liters } else { 0 }))
   equally = usages.map(usage => Weight(if pump.serves(usage.floor) { 1 } else { 0 }))
+  prove apportion.weights_or(by_use, equally) == weights(pump, usages)
   apportion.split(pump.cost, apportion.weights_or(by_use, equally))
 }
 
