@@ -228,3 +228,19 @@ pub proof fn unread_use_is_a_leak(before: Building, after: Building) {
 
   if readings(before) returns a and readings(after) returns b { prove a == b }
 }
+
+// The two differ only in their tariffs and pumps.
+pub spec fn have_same_water(a: Building, b: Building) -> Bool {
+  a.main_liters == b.main_liters
+    and a.period == b.period
+    and a.common == b.common
+    and a.standard_daily_liters == b.standard_daily_liters
+    and a.households == b.households
+}
+
+pub proof fn costs_change_no_liters(before: Building, after: Building) {
+  require have_same_water(before, after)
+  claim if balance(before) returns was and balance(after) returns now { now == was }
+
+  if readings(before) returns a and readings(after) returns b { prove a == b }
+}

@@ -2,6 +2,7 @@
 // coins and cut estimates are common.
 import ./billing { Share, Statement, divide }
 import ./building { Building, CommonUse, History, Household, Pump }
+import ./draws { sound_building }
 import ./samples { TierStep, june, rising_tariff }
 import ./tariff { Tariff }
 
@@ -198,5 +199,14 @@ test "nobody pays for the layers above their own use" (draw: Draw) {
       - lighter.sum(other => other.charges.consumption)
     sharers = statement.shares.size - lighter.size
     expect (share.charges.consumption - 1) * sharers <= left
+  }
+}
+
+test "without the pumps that don't serve a floor, its households' shares are the same" (seed: u64) {
+  building = sound_building(seed)
+  for at, share in divide(building).shares {
+    floor = building.households[at].floor
+    pumps = building.pumps.filter(pump => pump.lowest_floor <= floor <= pump.highest_floor)
+    expect divide(Building { ..building, pumps }).shares[at] == share
   }
 }

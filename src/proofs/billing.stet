@@ -1,5 +1,5 @@
-// The proof that a heavier user can't raise a lighter one's charge, and the lemmas that `divide`
-// needs about its sorting.
+// The claims that compare two bills, such as that a heavier user can't raise a lighter one's
+// charge, and the lemmas that `divide` needs about its sorting.
 part of billing
 
 spec fn comes_before(a: Usage, b: Usage) -> Bool {
@@ -69,6 +69,36 @@ pub proof fn unread_use_changes_no_consumption(before: Building, after: Building
     spec ranked = lightest_first(a.usages)
     prove is_strictly_ranked(ranked)
     prove is_serial(now.shares, before.tariff, b, ranked)
+  }
+}
+
+// Adding, removing or repricing pumps that don't serve a household's floor leaves its whole share
+// as it was.
+pub proof fn other_pumps_change_nothing(before: Building, after: Building, at: Int) {
+  require metering.have_same_water(before, after), after.tariff == before.tariff
+  require 0 <= at < before.households.size
+
+  spec floor = before.households[at].floor
+
+  require pumping.serving(after.pumps, floor) == pumping.serving(before.pumps, floor)
+
+  claim if divide(before) returns was and divide(after) returns now {
+    now.shares[at] == was.shares[at]
+  }
+
+  metering.costs_change_no_liters(before, after)
+  if divide(before) returns was
+      and divide(after) returns now
+      and metering.balance(before) returns water
+      and metering.balance(after) returns _ {
+    spec ranked = lightest_first(water.usages)
+    prove is_strictly_ranked(ranked)
+    prove was.shares[at].usage == water.usages[at] and now.shares[at].usage == water.usages[at]
+    prove is_serial(was.shares, before.tariff, water, ranked)
+    prove is_serial(now.shares, before.tariff, water, ranked)
+    prove is_apportioned(was.shares, before, water, ranked)
+    prove is_apportioned(now.shares, after, water, ranked)
+    prove now.shares[at].charges == was.shares[at].charges
   }
 }
 
