@@ -52,6 +52,14 @@ pub fn divide(building: Building) -> Statement {
     }
   }
 
+  claim if succeeds {
+    every share in result.shares {
+      pays_for_no_higher_layer(
+        share, result.shares, building.tariff, result.common_liters, result.leaked_liters,
+      )
+    }
+  }
+
   // The leak charges come to what a repair would have saved.
   claim if succeeds {
     result.shares.sum(share => share.charges.leak)
@@ -92,6 +100,9 @@ pub fn divide(building: Building) -> Statement {
   spec unsorted = shares
   in_order = shares.sorted_by(share => share.usage.position)
   proof order_is_restored(water.usages, unsorted, in_order)
+  proof bounds_ignore_order(
+    unsorted, in_order, building.tariff, water.common_liters, water.leaked_liters,
+  )
   Statement {
     bill: Int(bill),
     common_liters: water.common_liters,
@@ -128,6 +139,27 @@ pub spec fn less_never_costs_more(a: Share, b: Share) -> Bool {
   } else {
     true
   }
+}
+
+// What the households would have used if nobody had used more than `limit`.
+pub spec fn capped_use(shares: [Share], limit: Int) -> Int {
+  shares.sum(share => min(share.usage.liters, limit))
+}
+
+// If nobody had used or paid more than this household, the consumption charges wouldn't come to
+// more than that smaller volume costs, nor the leak charges to more than the leak would add to it.
+pub spec fn pays_for_no_higher_layer(
+  share: Share,
+  shares: [Share],
+  tariff: Tariff,
+  common_liters: Int,
+  leaked_liters: Int,
+) -> Bool {
+  top = common_liters + capped_use(shares, share.usage.liters)
+  shares.sum(other => min(other.charges.consumption, share.charges.consumption))
+      <= cost_of(tariff, top) - cost_of(tariff, common_liters)
+    and shares.sum(other => min(other.charges.leak, share.charges.leak))
+      <= cost_of(tariff, top + leaked_liters) - cost_of(tariff, top)
 }
 
 // Each consumption and leak charge is the one that serial cost sharing gives to its household's
@@ -199,6 +231,12 @@ fn share_out(building: Building, water: Balance, ranked: [Usage]) -> List<Share>
   claim is_serial(result, building.tariff, water, ranked)
   claim is_apportioned(result, building, water, ranked)
   claim every share in result { is_sound(share, building) }
+  claim every share in result {
+    pays_for_no_higher_layer(
+      share, result, building.tariff, water.common_liters, water.leaked_liters,
+    )
+  }
+
   claim every a in result {
     every b in result { less_never_costs_more(a, b) }
   }
@@ -270,6 +308,12 @@ fn share_out(building: Building, water: Balance, ranked: [Usage]) -> List<Share>
 
   prove every j in 0..ranked.size {
     every i in 0..j { less_never_costs_more(shares[i], shares[j]) }
+  }
+
+  prove every rank, share in shares {
+    pays_for_no_higher_layer(share, shares, tariff, base, water.leaked_liters)
+  } by {
+    layers_bound_share(shares, rank, tariff, base, water.leaked_liters, volumes, consumption, leak)
   }
 
   shares

@@ -212,3 +212,73 @@ proof fn order_is_restored(usages: [Usage], shares: [Share], in_order: [Share]) 
 
   permutation_sorted(in_order.map(share => share.usage), usages, (a, b) => a.position < b.position)
 }
+
+// In a list that never falls, capping every item at one of them leaves the earlier ones alone.
+proof fn capped_sum<T: Exact>(items: [T], amount: fn(T) -> Int, rank: Int) {
+  require 0 <= rank < items.size
+  require every j in 0..items.size {
+    every i in 0..j { amount(items[i]) <= amount(items[j]) }
+  }
+
+  spec cap = amount(items[rank])
+  claim items.sum(item => min(amount(item), cap))
+    == items[..rank].sum(amount) + cap * (items.size - rank)
+
+  sum_same(items[..rank], item => min(amount(item), cap), amount)
+  sum_bounds(items[rank..], item => min(amount(item), cap), cap, cap)
+}
+
+// Turns what `serial` claims of a rank into a fact that doesn't depend on the shares' order.
+proof fn layers_bound_share(
+  shares: [Share],
+  rank: Int,
+  tariff: Tariff,
+  base: Int,
+  leaked: Int,
+  volumes: [Liters],
+  consumption: [Coins],
+  leak: [Coins],
+) {
+  require 0 <= rank < shares.size
+  require volumes == shares.map(share => share.usage.liters),
+    consumption == shares.map(share => share.charges.consumption),
+    leak == shares.map(share => share.charges.leak)
+  require every j in 0..shares.size {
+    every i in 0..j {
+      volumes[i] <= volumes[j] and consumption[i] <= consumption[j] and leak[i] <= leak[j]
+    }
+  }
+
+  spec top = serial.volume_at(base, volumes, rank)
+
+  require consumption[..rank].sum() + consumption[rank] * (shares.size - rank)
+    <= cost_of(tariff, top) - cost_of(tariff, base)
+  require leak[..rank].sum() + leak[rank] * (shares.size - rank)
+    <= cost_of(tariff, top + leaked) - cost_of(tariff, top)
+
+  claim pays_for_no_higher_layer(shares[rank], shares, tariff, base, leaked)
+
+  capped_sum(shares, share => share.usage.liters, rank)
+  capped_sum(shares, share => share.charges.consumption, rank)
+  capped_sum(shares, share => share.charges.leak, rank)
+  prove volumes[..rank] == shares[..rank].map(share => share.usage.liters)
+  prove volumes[..rank].sum() == shares[..rank].sum(share => share.usage.liters)
+  prove top == base + capped_use(shares, volumes[rank])
+}
+
+proof fn bounds_ignore_order(
+  shares: [Share],
+  in_order: [Share],
+  tariff: Tariff,
+  base: Int,
+  leaked: Int,
+) {
+  require is_permutation(in_order, shares)
+  require every share in shares {
+    pays_for_no_higher_layer(share, shares, tariff, base, leaked)
+  }
+
+  claim every share in in_order {
+    pays_for_no_higher_layer(share, in_order, tariff, base, leaked)
+  }
+}
