@@ -8,7 +8,7 @@ import ./building { Building, Refusal }
 import ./metering { Balance, Usage }
 import ./pumping
 import ./serial
-import ./tariff { Tariff, cost_of }
+import ./tariff { Tariff, agree_up_to, cost_of }
 import ./units { Coins, Liters }
 
 pub data Charges {

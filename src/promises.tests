@@ -4,7 +4,7 @@ import ./billing { Share, Statement, divide }
 import ./building { Building, CommonUse, History, Household, Pump }
 import ./draws { sound_building }
 import ./samples { TierStep, june, rising_tariff }
-import ./tariff { Tariff }
+import ./tariff { Price, Tariff, Tier }
 
 type Few = Int where 0 <= it <= 2
 type Meter = read(u8) | lost(history: u8?)
@@ -208,5 +208,21 @@ test "without the pumps that don't serve a floor, its households' shares are the
     floor = building.households[at].floor
     pumps = building.pumps.filter(pump => pump.lowest_floor <= floor <= pump.highest_floor)
     expect divide(Building { ..building, pumps }).shares[at] == share
+  }
+}
+
+test "a dear tier that only heavier users took the building into changes nothing in a share" (
+  seed: u64,
+) {
+  building = sound_building(seed)
+  statement = divide(building)
+  for at, share in statement.shares {
+    top = statement.common_liters
+      + statement.shares.sum(other => min(other.usage.liters, share.usage.liters))
+      + statement.leaked_liters
+    var tiers = building.tariff.tiers.filter(tier => tier.above_liters < top)
+    tiers.push(Tier { above_liters: top, price: Price(99_000) })
+    dearer = Building { ..building, tariff: Tariff { ..building.tariff, tiers } }
+    expect divide(dearer).shares[at] == share
   }
 }

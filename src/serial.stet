@@ -3,7 +3,8 @@
 // The lightest user's volume is a layer that everybody reached, so everybody shares its cost. The
 // next layer goes up to the second lightest user's volume, and is shared by the others, and so on.
 import ./tariff {
-  Tariff, cost_of, extra_water_never_gets_cheaper, least_cost_of, more_water_never_costs_less,
+  Tariff, agree_up_to, cost_of, extra_water_never_gets_cheaper, higher_tiers_are_ignored,
+  least_cost_of, more_water_never_costs_less,
 }
 import ./units { Coins, Liters }
 
@@ -66,6 +67,66 @@ pub proof fn heavier_users_are_ignored(a: [Int], b: [Int], count: Int) {
 pub proof fn lighter_tops_stay(base: Int, a: [Liters], b: [Liters], count: Int) {
   require a.size == b.size, 0 <= count <= a.size, every rank in 0..count { a[rank] == b[rank] }
   claim every rank in 0..count { volume_at(base, a, rank) == volume_at(base, b, rank) }
+}
+
+// A household's charges don't depend on the tiers above its own `volume_at`, and the leak on top.
+pub proof fn unreached_tiers_are_ignored(
+  a: Tariff,
+  b: Tariff,
+  base: Int,
+  leaked: Int,
+  volumes: [Liters],
+  rank: Int,
+) {
+  require 0 <= rank < volumes.size, leaked >= 0
+  require every j in 0..volumes.size {
+    every i in 0..j { volumes[i] <= volumes[j] }
+  }
+
+  require agree_up_to(a, b, volume_at(base, volumes, rank) + leaked)
+  claim cost_of(a, base) == cost_of(b, base)
+  claim charge_at(water_costs(a, base, volumes), rank)
+    == charge_at(water_costs(b, base, volumes), rank)
+  claim charge_at(leak_costs(a, base, leaked, volumes), rank)
+    == charge_at(leak_costs(b, base, leaked, volumes), rank)
+
+  spec limit = volume_at(base, volumes, rank) + leaked
+  tops_rise(base, volumes, 0, rank)
+  higher_tiers_are_ignored(a, b, limit, base, 0)
+  prove every i in 0..=rank {
+    water_costs(a, base, volumes)[i] == water_costs(b, base, volumes)[i]
+      and leak_costs(a, base, leaked, volumes)[i] == leak_costs(b, base, leaked, volumes)[i]
+  } by {
+    tops_rise(base, volumes, i, rank)
+    higher_tiers_are_ignored(a, b, limit, volume_at(base, volumes, i), leaked)
+  }
+
+  heavier_users_are_ignored(water_costs(a, base, volumes), water_costs(b, base, volumes), rank)
+  heavier_users_are_ignored(water_costs(a, base, volumes), water_costs(b, base, volumes), rank + 1)
+  heavier_users_are_ignored(
+    leak_costs(a, base, leaked, volumes),
+    leak_costs(b, base, leaked, volumes),
+    rank,
+  )
+  heavier_users_are_ignored(
+    leak_costs(a, base, leaked, volumes),
+    leak_costs(b, base, leaked, volumes),
+    rank + 1,
+  )
+}
+
+proof fn tops_rise(base: Int, volumes: [Liters], low: Int, high: Int) {
+  require 0 <= low <= high < volumes.size
+  require every j in 0..volumes.size {
+    every i in 0..j { volumes[i] <= volumes[j] }
+  }
+
+  claim base <= volume_at(base, volumes, low) <= volume_at(base, volumes, high)
+
+  if low < high {
+    tops_rise(base, volumes, low, high - 1)
+    prove volumes[..high].sum() == volumes[..high - 1].sum() + volumes[high - 1]
+  }
 }
 
 // Returns a charge for each of `volumes`, which come lightest first. The first `base` liters of the

@@ -130,3 +130,28 @@ proof fn tier_adds_its_rise(tiers: [Tier], count: Int, liters: Int) {
     == parts_in_open_tiers(tiers, count - 1, liters)
       + max(liters - tiers[count - 1].above_liters, 0) * rise
 }
+
+// The two have the same tiers below `limit` liters. From there up they may differ in any way.
+pub spec fn agree_up_to(a: Tariff, b: Tariff, limit: Int) -> Bool {
+  (every at, tier in a.tiers { tier.above_liters >= limit or b.tiers.get(at) == tier })
+    and every at, tier in b.tiers { tier.above_liters >= limit or a.tiers.get(at) == tier }
+}
+
+pub proof fn higher_tiers_are_ignored(a: Tariff, b: Tariff, limit: Int, liters: Int, extra: Int) {
+  require agree_up_to(a, b, limit), extra >= 0, liters + extra <= limit
+  claim cost_of(a, liters) == cost_of(b, liters)
+  claim cost_of(a, liters + extra) == cost_of(b, liters + extra)
+  claim least_cost_of(a, liters, extra) == least_cost_of(b, liters, extra)
+
+  spec count = max(a.tiers.size, b.tiers.size)
+  first_tiers_agree(a, b, limit, count, liters)
+  first_tiers_agree(a, b, limit, count, liters + extra)
+}
+
+proof fn first_tiers_agree(a: Tariff, b: Tariff, limit: Int, count: Int, liters: Int) {
+  require agree_up_to(a, b, limit), liters <= limit, count >= 0
+  claim parts_in_tiers(a.tiers, min(count, a.tiers.size), liters)
+    == parts_in_tiers(b.tiers, min(count, b.tiers.size), liters)
+
+  if count > 0 { first_tiers_agree(a, b, limit, count - 1, liters) }
+}

@@ -102,6 +102,84 @@ pub proof fn other_pumps_change_nothing(before: Building, after: Building, at: I
   }
 }
 
+// Take the volume that the building would have used if nobody had used more than one household.
+// Changing the tiers above that leaves the household's Water and Common as they were. If they're
+// above the leak too, its whole share stays the same.
+pub proof fn unreached_tiers_change_nothing(before: Building, after: Building, at: Int) {
+  require metering.have_same_water(before, after), after.pumps == before.pumps
+  require after.tariff.standing_charge == before.tariff.standing_charge
+  require 0 <= at < before.households.size
+  claim if divide(before) returns was and divide(after) returns now {
+    top = was.common_liters + capped_use(was.shares, was.shares[at].usage.liters)
+    if agree_up_to(before.tariff, after.tariff, top) {
+      now.shares[at].charges.consumption == was.shares[at].charges.consumption
+        and now.shares[at].charges.common == was.shares[at].charges.common
+    }
+  }
+
+  claim if divide(before) returns was and divide(after) returns now {
+    top = was.common_liters + capped_use(was.shares, was.shares[at].usage.liters)
+    if agree_up_to(before.tariff, after.tariff, top + was.leaked_liters) {
+      now.shares[at] == was.shares[at]
+    }
+  }
+
+  metering.costs_change_no_liters(before, after)
+  if divide(before) returns was
+      and divide(after) returns now
+      and metering.balance(before) returns water
+      and metering.balance(after) returns _ {
+    spec ranked = lightest_first(water.usages)
+    spec volumes = ranked.map(usage => usage.liters)
+    spec base = water.common_liters
+    spec mine = water.usages[at]
+    spec top = base + capped_use(was.shares, mine.liters)
+    prove is_strictly_ranked(ranked)
+    prove was.shares[at].usage == mine and now.shares[at].usage == mine
+    prove ranked.has(mine)
+    if ranked.find(mine) is some(rank) {
+      top_at_rank(was.shares, ranked, base, rank)
+      prove is_serial(was.shares, before.tariff, water, ranked)
+      prove is_serial(now.shares, after.tariff, water, ranked)
+      prove is_apportioned(was.shares, before, water, ranked)
+      prove is_apportioned(now.shares, after, water, ranked)
+      prove every other in 0..ranked.size {
+        if ranked[other] == mine { other == rank }
+      }
+
+      if agree_up_to(before.tariff, after.tariff, top) {
+        serial.unreached_tiers_are_ignored(before.tariff, after.tariff, base, 0, volumes, rank)
+        prove now.shares[at].charges.consumption == was.shares[at].charges.consumption
+        prove now.shares[at].charges.common == was.shares[at].charges.common
+      }
+
+      if agree_up_to(before.tariff, after.tariff, top + water.leaked_liters) {
+        serial.unreached_tiers_are_ignored(
+          before.tariff, after.tariff, base, water.leaked_liters, volumes, rank,
+        )
+        prove now.shares[at].charges == was.shares[at].charges
+      }
+    }
+  }
+}
+
+proof fn top_at_rank(shares: [Share], ranked: [Usage], base: Int, rank: Int) {
+  require is_permutation(ranked, shares.map(share => share.usage)), is_ranked(ranked)
+  require 0 <= rank < ranked.size
+
+  spec volumes = ranked.map(usage => usage.liters)
+  claim base + capped_use(shares, ranked[rank].liters) == serial.volume_at(base, volumes, rank)
+
+  capped_sum(ranked, usage => usage.liters, rank)
+  permutation_sum(
+    ranked,
+    shares.map(share => share.usage),
+    usage => min(usage.liters, ranked[rank].liters),
+  )
+  prove volumes[..rank] == ranked[..rank].map(usage => usage.liters)
+  prove volumes[..rank].sum() == ranked[..rank].sum(usage => usage.liters)
+}
+
 // Everyone who used less than `limit` has the same rank in both lists.
 spec fn agree_below(a: [Usage], b: [Usage], limit: Int) -> Bool {
   a.size == b.size and every rank in 0..a.size {
