@@ -42,15 +42,74 @@ pub fn balance(building: Building) -> Balance {
   claim if succeeds and building.common is :metered(liters) { result.common_liters == liters }
 
   // Estimates count as cut just when the main meter has too little water for them.
-  claim if succeeds and readings(building) returns uncut {
+  claim if succeeds and readings(building) returns usages {
     common = match building.common {
       :metered(liters) | :estimated(liters) => liters
     }
 
-    result.estimates_were_cut == (common + uncut.sum(usage => usage.liters) > building.main_liters)
+    result.estimates_were_cut == (common + usages.sum(usage => usage.liters) > building.main_liters)
   }
 
-  reconcile(readings(building), building.common, building.main_liters)
+  // The same, in terms of the building alone.
+  claim if succeeds {
+    result.estimates_were_cut == (all_estimated(building) > unexplained(building))
+  }
+
+  // Each estimate is from the household's own history or the standard, and all are cut alike.
+  claim if succeeds {
+    every at, household in building.households {
+      is_read(household)
+        or result.usages[at].liters == cut_to_fit(estimate_for(household, building), building)
+    }
+  }
+
+  claim if succeeds and building.common is :estimated(liters) {
+    result.common_liters == cut_to_fit(liters, building)
+  }
+
+  uncut = readings(building)
+  proof totals_agree(uncut, building)
+  reconcile(uncut, building.common, building.main_liters)
+}
+
+pub spec fn is_read(household: Household) -> Bool {
+  household.opening is not none and household.closing is not none
+}
+
+// What a household's meter counted, or 0 if it wasn't read.
+pub spec fn reading_of(household: Household) -> Int {
+  if household.opening is some(opening) and household.closing is some(closing) {
+    closing - opening
+  } else {
+    0
+  }
+}
+
+// Person-days at the rate of the household's history, to the nearest liter, or else at the
+// standard rate. It's 0 if the meter was read.
+pub spec fn estimate_for(household: Household, building: Building) -> Int {
+  if is_read(household) { return 0 }
+  person_days = household.residents * days_at_home(building.period, household.vacant)
+  history = household.history else return person_days * building.standard_daily_liters
+  (2 * history.liters * person_days + history.person_days) / (2 * history.person_days)
+}
+
+// The main meter's liters that no other meter counted.
+pub spec fn unexplained(building: Building) -> Int {
+  building.main_liters
+    - building.households.sum(household => reading_of(household))
+    - if building.common is :metered(liters) { liters } else { 0 }
+}
+
+pub spec fn all_estimated(building: Building) -> Int {
+  building.households.sum(household => estimate_for(household, building))
+    + if building.common is :estimated(liters) { liters } else { 0 }
+}
+
+pub spec fn cut_to_fit(estimate: Int, building: Building) -> Int {
+  room = unexplained(building)
+  total = all_estimated(building)
+  if 0 <= room < total { estimate * room / total } else { estimate }
 }
 
 fn readings(building: Building) -> List<Usage> {
@@ -59,6 +118,10 @@ fn readings(building: Building) -> List<Usage> {
     every at in 0..result.size {
       read_or_estimate(building, at) returns usage and usage == result[at]
     }
+  }
+
+  claim if succeeds {
+    every at, household in building.households { is_uncut(result[at], household, building) }
   }
 
   var usages = List<Usage>()
@@ -104,13 +167,23 @@ pub spec fn is_true_to(usage: Usage, household: Household) -> Bool {
     and if household.opening is some(opening) and household.closing is some(closing) {
       usage.source is :meter and usage.liters == closing - opening
     } else {
-      usage.source is not :meter
+      usage.source == if household.history is none { Source.standard } else { :history }
     }
+}
+
+spec fn is_uncut(usage: Usage, household: Household, building: Building) -> Bool {
+  if is_read(household) {
+    usage.source is :meter and usage.liters == reading_of(household)
+  } else {
+    usage.source is not :meter and usage.liters == estimate_for(household, building)
+  }
 }
 
 // An estimate never looks at the neighbors' readings. If it did, a heavy user could raise it, and
 // with it the charges of lighter users.
 fn read_or_estimate(building: Building, position: Size) -> Usage {
+  claim if succeeds { is_uncut(result, building.households[position], building) }
+
   household = building.households[position]
   floor = household.floor
   person_days = household.person_days(building.period)
@@ -243,4 +316,18 @@ pub proof fn costs_change_no_liters(before: Building, after: Building) {
   claim if balance(before) returns was and balance(after) returns now { now == was }
 
   if readings(before) returns a and readings(after) returns b { prove a == b }
+}
+
+proof fn totals_agree(usages: [Usage], building: Building) {
+  require usages.size == building.households.size
+  require every at, household in building.households { is_uncut(usages[at], household, building) }
+  claim usages.sum(usage => if usage.source is :meter { usage.liters } else { 0 })
+    == building.households.sum(household => reading_of(household))
+  claim usages.sum(usage => if usage.source is :meter { 0 } else { usage.liters })
+    == building.households.sum(household => estimate_for(household, building))
+
+  prove usages.map(usage => if usage.source is :meter { Int(usage.liters) } else { 0 })
+    == building.households.map(household => reading_of(household))
+  prove usages.map(usage => if usage.source is :meter { 0 } else { Int(usage.liters) })
+    == building.households.map(household => estimate_for(household, building))
 }
