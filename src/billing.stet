@@ -4,7 +4,7 @@ part proofs/billing
 import json { Json }
 import unicode
 import ./apportion { Weight }
-import ./building { Building, Refusal }
+import ./building { Building, Pump, Refusal, has_distinct_names, is_listed_twice }
 import ./metering { Balance, Usage }
 import ./pumping
 import ./serial
@@ -40,6 +40,8 @@ pub fn Statement.share_of(self, name: Str) -> read Share? {
 
 // Divides the building's bill among its households, or fails with a Refusal.
 pub fn divide(building: Building) -> Statement {
+  claim succeeds == has_no_mistake(building)
+  claim if fails refusal { is_justified(refusal, building) }
   claim if succeeds { result.bill == bill_of(building) }
   claim if succeeds { result.shares.sum(share => share.total) == result.bill }
   claim if succeeds {
@@ -109,6 +111,29 @@ pub fn divide(building: Building) -> Statement {
     leaked_liters: water.leaked_liters,
     estimates_were_cut: water.estimates_were_cut,
     shares: in_order,
+  }
+}
+
+pub spec fn has_no_mistake(building: Building) -> Bool {
+  has_distinct_names(building)
+    and metering.can_balance(building)
+    and bill_of(building) <= Int.max_value()
+    and every pump in building.pumps { serves_somebody(pump, building) }
+}
+
+spec fn serves_somebody(pump: Pump, building: Building) -> Bool {
+  any household in building.households { pumping.is_served(household.floor, pump) }
+}
+
+// The building really has the mistake that the refusal names.
+pub spec fn is_justified(refusal: Refusal, building: Building) -> Bool {
+  match refusal {
+    :repeated_name(name) => is_listed_twice(name, building)
+    :pump_serves_nobody(at) =>
+      building.pumps.get(at) is some(pump) and not serves_somebody(pump, building)
+    :bill_too_large => bill_of(building) > Int.max_value()
+    :meter_ran_backward(_) | :estimate_too_large(_) | :meters_exceed_main(_, _) =>
+      metering.is_justified(refusal, building)
   }
 }
 

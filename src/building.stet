@@ -19,12 +19,37 @@ pub Building is Json
 
 // Returns a name that two households have, ignoring case and spaces around it.
 pub fn Building.repeated_name(self) -> Text? {
+  claim (result is none) == has_distinct_names(self)
+  claim if result is some(name) { is_listed_twice(name, self) }
+
   var seen = Set<Text>()
-  for household in @households {
+  for done, household in @households {
+    invariant every key in seen {
+      any i in 0..done { unicode.name_key(@households[i].name) == key }
+    }
+
     if not seen.add(unicode.name_key(household.name)) { return household.name }
   }
 
   none
+}
+
+pub spec fn has_distinct_names(building: Building) -> Bool {
+  households = building.households
+  every j in 0..households.size {
+    every i in 0..j {
+      unicode.name_key(households[i].name) != unicode.name_key(households[j].name)
+    }
+  }
+}
+
+pub spec fn is_listed_twice(name: Str, building: Building) -> Bool {
+  households = building.households
+  any j in 0..households.size {
+    households[j].name == name and any i in 0..j {
+      unicode.name_key(households[i].name) == unicode.name_key(households[j].name)
+    }
+  }
 }
 
 pub fn Building.has_use_for(self, pump: Pump) -> Bool {

@@ -24,6 +24,8 @@ pub data Balance {
 
 // Returns each household's use, in the building's order, and calls whatever is left over a leak.
 pub fn balance(building: Building) -> Balance {
+  claim succeeds == can_balance(building)
+  claim if fails refusal { is_justified(refusal, building) }
   claim if succeeds {
     result.common_liters + result.leaked_liters + result.usages.sum(usage => usage.liters)
       == building.main_liters
@@ -72,6 +74,31 @@ pub fn balance(building: Building) -> Balance {
   reconcile(uncut, building.common, building.main_liters)
 }
 
+// No meter ran backward, every estimate can be counted, and the meters fit in the main one.
+pub spec fn can_balance(building: Building) -> Bool {
+  unexplained(building) >= 0
+    and every household in building.households { is_countable(household, building) }
+}
+
+// The refusal is about the meters or an estimate, and what it says of them is true.
+pub spec fn is_justified(refusal: Refusal, building: Building) -> Bool {
+  match refusal {
+    :meter_ran_backward(name) => any household in building.households {
+      household.name == name and reading_of(household) < 0
+    }
+    :estimate_too_large(name) => any household in building.households {
+      household.name == name and estimate_for(household, building) > Int.max_value()
+    }
+    :meters_exceed_main(metered, main) =>
+      main == building.main_liters and metered == main - unexplained(building) and metered > main
+    :repeated_name(_) | :pump_serves_nobody(_) | :bill_too_large => false
+  }
+}
+
+spec fn is_countable(household: Household, building: Building) -> Bool {
+  reading_of(household) >= 0 and estimate_for(household, building) <= Int.max_value()
+}
+
 pub spec fn is_read(household: Household) -> Bool {
   household.opening is not none and household.closing is not none
 }
@@ -113,6 +140,8 @@ pub spec fn cut_to_fit(estimate: Int, building: Building) -> Int {
 }
 
 fn readings(building: Building) -> List<Usage> {
+  claim succeeds == every household in building.households { is_countable(household, building) }
+  claim if fails refusal { is_justified(refusal, building) }
   claim if succeeds { result.size == building.households.size }
   claim if succeeds {
     every at in 0..result.size {
@@ -182,6 +211,8 @@ spec fn is_uncut(usage: Usage, household: Household, building: Building) -> Bool
 // An estimate never looks at the neighbors' readings. If it did, a heavy user could raise it, and
 // with it the charges of lighter users.
 fn read_or_estimate(building: Building, position: Size) -> Usage {
+  claim succeeds == is_countable(building.households[position], building)
+  claim if fails refusal { is_justified(refusal, building) }
   claim if succeeds { is_uncut(result, building.households[position], building) }
 
   household = building.households[position]
@@ -193,12 +224,13 @@ fn read_or_estimate(building: Building, position: Size) -> Usage {
   }
 
   (estimate, source) = if household.history is some(history) {
-    (history.liters.mul_div(person_days, history.person_days, :half_up), Source.history)
+    scaled = i128(history.liters) * person_days
+    ((2 * scaled + history.person_days) / (2 * i128(history.person_days)), Source.history)
   } else {
-    (building.standard_daily_liters.checked_mul(person_days), Source.standard)
+    (i128(building.standard_daily_liters) * person_days, Source.standard)
   }
 
-  liters = estimate else fail Refusal.estimate_too_large(household.name)
+  liters = Liters.of(estimate) else fail Refusal.estimate_too_large(household.name)
   Usage { position, floor, person_days, liters, source }
 }
 
