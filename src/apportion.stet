@@ -32,6 +32,7 @@ spec fn count_ahead(lost: [Int], at: Int) -> Int {
 // Returns a share for each weight. Where two have the same right to an odd coin, the later gets it.
 pub fn split(amount: Coins, weights: [Weight]) -> List<Coins> {
   require weights.any(weight => weight > 0)
+  claim never panics
   claim result.size == weights.size and result.sum() == amount
   claim every at, share in result { share == share_at(amount, weights, at) }
 
@@ -47,6 +48,7 @@ pub fn split(amount: Coins, weights: [Weight]) -> List<Coins> {
   }
 
   shares = round_down(amount, weights)
+  proof odd_coins_are_few(shares, amount, weights.sum())
   odd_coins = amount - shares.sum(share => share.coins)
   proof rounding_is_as_specified(amount, weights, shares)
   if odd_coins == 0 { return shares.map(share => share.coins) }
@@ -62,6 +64,7 @@ pub fn split(amount: Coins, weights: [Weight]) -> List<Coins> {
     first_in_line_are_rounded_up(shares, cutoff, at)
   }
 
+  prove every share in shares { share.coins < amount }
   shares.map(share => share.coins + if is_rounded_up(share, cutoff) { 1 } else { 0 })
 }
 
@@ -76,6 +79,7 @@ fn is_rounded_up(share: Rounded, cutoff: Rounded) -> Bool {
 
 fn round_down(amount: Coins, weights: [Weight]) -> List<Rounded> {
   require weights.any(weight => weight > 0)
+  claim never panics
   claim result.size == weights.size and weights.sum() > 0
   claim every at, share in result {
     share.position == at
@@ -97,6 +101,18 @@ fn round_down(amount: Coins, weights: [Weight]) -> List<Rounded> {
   }
 
   shares
+}
+
+proof fn odd_coins_are_few(shares: [Rounded], amount: Int, whole: Int) {
+  require whole > 0, every share in shares { 0 <= share.lost < whole }
+
+  spec odd_coins = amount - shares.sum(share => share.coins)
+
+  require shares.sum(share => share.lost) == odd_coins * whole
+
+  claim 0 <= odd_coins <= shares.size
+
+  sum_bounds(shares, share => share.lost, 0, whole)
 }
 
 // Exactly `odd_coins` shares are rounded up, and none of them was whole already.

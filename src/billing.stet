@@ -8,7 +8,7 @@ import ./building { Building, Pump, Refusal, has_distinct_names, is_listed_twice
 import ./metering { Balance, Usage }
 import ./pumping
 import ./serial
-import ./tariff { Tariff, agree_up_to, cost_of }
+import ./tariff { Tariff, agree_up_to, cost_of, more_water_never_costs_less }
 import ./units { Coins, Liters }
 
 pub data Charges {
@@ -41,6 +41,8 @@ pub fn Statement.share_of(self, name: Str) -> read Share? {
 // Divides the building's bill among its households, or fails with a Refusal.
 pub fn divide(building: Building) -> Statement {
   claim succeeds == has_no_mistake(building)
+  claim never panics
+  claim terminates
   claim if fails refusal { is_justified(refusal, building) }
   claim if succeeds { result.bill == bill_of(building) }
   claim if succeeds { result.shares.sum(share => share.total) == result.bill }
@@ -240,6 +242,15 @@ fn lightest_first(usages: [Usage]) -> List<Usage> {
 // Every item is split in the order of `ranked`, lightest first. That way no item's odd coin can
 // make a lighter user pay more than an otherwise equal neighbor.
 fn share_out(building: Building, water: Balance, ranked: [Usage]) -> List<Share> {
+  proved require ranked.size > 0, is_ranked(ranked), bill_of(building) <= Int.max_value()
+  proved require every usage in ranked { usage.position < building.households.size }
+  proved require every pump in building.pumps {
+    any usage in ranked { pumping.is_served(usage.floor, pump) }
+  }
+
+  proved require water.common_liters + water.leaked_liters + ranked.sum(usage => usage.liters)
+    == building.main_liters
+  claim never panics
   claim result.map(share => share.usage) == ranked
   claim result.sum(share => share.total)
     == cost_of(
@@ -272,6 +283,12 @@ fn share_out(building: Building, water: Balance, ranked: [Usage]) -> List<Share>
   // others pay for it. The layers start directly above it, since a leak may be an unread neighbor's
   // use.
   base = water.common_liters
+  proof more_water_never_costs_less(tariff, base, building.main_liters)
+  proof more_water_never_costs_less(
+    tariff,
+    building.main_liters - water.leaked_liters,
+    building.main_liters,
+  )
   common_cost = Int(tariff.cost(base))
 
   volumes = ranked.map(usage => usage.liters)
@@ -313,6 +330,13 @@ fn share_out(building: Building, water: Balance, ranked: [Usage]) -> List<Share>
       pumping: pumped[rank],
     }
 
+    prove consumption[rank] <= consumption.sum()
+      and common[rank] <= common.sum()
+      and leak[rank] <= leak.sum()
+      and standing[rank] <= standing.sum()
+      and pumped[rank] <= pumped.sum()
+    prove consumption[rank] + common[rank] + leak[rank] + standing[rank] + pumped[rank]
+      <= bill_of(building)
     name = building.households[usage.position].name
     shares.push(Share { name, usage, charges, total: charges.total() })
   }

@@ -69,9 +69,45 @@ test "a leak can take nearly all of the largest bill" {
   expect divide(building).shares.map(share => share.charges.leak) == [most / 2 - 2, most / 2 - 2]
 }
 
-test "any building is divided or refused, without a panic" (building: Building) {
-  statement = divide(building) catch Refusal(_) { return }
-  expect statement.totals().sum() == statement.bill
+// Nearly every generated building has a mistake, so each one that's named is taken out in turn.
+test "any building is divided, without a panic, once its mistakes are mended" (drawn: Building) {
+  var building = copy drawn
+  loop {
+    statement = divide(building) catch refusal {
+      before = copy building
+      mend(edit building, refusal)
+      expect building != before
+      continue
+    }
+
+    expect statement.totals().sum() == statement.bill
+    return
+  }
+}
+
+fn mend(edit building: Building, refusal: Refusal) {
+  match refusal {
+    :repeated_name(_) => for at, edit household in building.households { household.name = "{at}" }
+    :pump_serves_nobody(at) => _ = building.pumps.remove(at)
+    :meter_ran_backward(name) => for edit household in building.households {
+      if household.name == name { swap(edit household.opening, edit household.closing) }
+    }
+    :estimate_too_large(name) => for edit household in building.households {
+      if household.name == name { household.residents /= 2 }
+    }
+    :meters_exceed_main(_, _) => {
+      building.common = :metered(0)
+      if edit building.households.first_where(household => household.opening != household.closing)
+          is some(household) {
+        household.closing = household.opening
+      }
+    }
+    :bill_too_large => {
+      building.main_liters /= 2
+      building.tariff.standing_charge /= 2
+      for edit pump in building.pumps { pump.cost /= 2 }
+    }
+  }
 }
 
 test "each pump is paid for by the floors that it serves, by their use" {

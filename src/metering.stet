@@ -24,6 +24,7 @@ pub data Balance {
 
 // Returns each household's use, in the building's order, and calls whatever is left over a leak.
 pub fn balance(building: Building) -> Balance {
+  claim never panics
   claim succeeds == can_balance(building)
   claim if fails refusal { is_justified(refusal, building) }
   claim if succeeds {
@@ -161,6 +162,8 @@ fn readings(building: Building) -> List<Usage> {
 
 // Estimates that come to more than the meters leave unexplained are all cut in proportion.
 fn reconcile(usages: [Usage], common: CommonUse, main_liters: Liters) -> Balance {
+  claim never panics
+
   (common_metered, common_estimated) = match common {
     :metered(liters) => (liters, 0)
     :estimated(liters) => (0, liters)
@@ -182,6 +185,10 @@ fn reconcile(usages: [Usage], common: CommonUse, main_liters: Liters) -> Balance
   })
 
   common_liters = common_metered + fit(common_estimated, estimated, unexplained)
+  prove common_liters + fitted.sum(usage => usage.liters) <= main_liters by {
+    if estimated > unexplained { cuts_fit(usages, fitted, estimated, unexplained) }
+  }
+
   Balance {
     common_liters,
     leaked_liters: main_liters - common_liters - fitted.sum(usage => usage.liters),
@@ -237,6 +244,23 @@ fn read_or_estimate(building: Building, position: Size) -> Usage {
 // Cuts one of several estimates that add up to `total`, so that together they fit in `room`.
 fn fit(estimate: Liters, total: i128, room: Liters) -> Liters {
   if total <= room { estimate } else { Int(i128(estimate) * room / total) }
+}
+
+// Each cut is rounded down, so together they take no more than their part of `room`.
+proof fn cuts_fit(usages: [Usage], fitted: [Usage], total: Int, room: Int) {
+  require fitted.size == usages.size, total > 0, room >= 0
+  require every at, usage in usages {
+    fitted[at].liters
+      == if usage.source is :meter { usage.liters } else { usage.liters * room / total }
+  }
+
+  spec metered = usages.sum(usage => if usage.source is :meter { usage.liters } else { 0 })
+  spec estimated = usages.sum(usage => if usage.source is :meter { 0 } else { usage.liters })
+  claim (fitted.sum(usage => usage.liters) - metered) * total <= estimated * room
+
+  if usages.size > 0 {
+    cuts_fit(usages[..usages.size - 1], fitted[..usages.size - 1], total, room)
+  }
 }
 
 // `after` is `before`, but with `extra` more liters on one household's meter and on the main one.

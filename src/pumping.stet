@@ -4,8 +4,12 @@ import ./building { Pump }
 import ./metering { Usage }
 import ./units { Coins }
 
-// Returns what each of `usages` pays for all the pumps. Every pump has to serve one of them.
+// Returns what each of `usages` pays for all the pumps. Every pump has to serve one of them, and
+// their total cost has to fit in Coins.
 pub fn charges(pumps: [Pump], usages: [Usage]) -> List<Coins> {
+  require pumps.all(pump => usages.any(usage => pump.serves(usage.floor)))
+  require pumps.sum(pump => i128(pump.cost)) <= Int.max_value()
+  claim never panics
   claim result.size == usages.size and result.sum() == pumps.sum(pump => pump.cost)
   claim every at, usage in usages {
     if pumps.all(pump => not pump.serves(usage.floor)) { result[at] == 0 }
@@ -16,7 +20,7 @@ pub fn charges(pumps: [Pump], usages: [Usage]) -> List<Coins> {
 
   var amounts = List.filled(usages.size, Coins(0))
   for done, pump in pumps {
-    invariant amounts.size == usages.size
+    invariant amounts.size == usages.size and amounts.sum() == pumps[..done].sum(each => each.cost)
     invariant every at, amount in amounts { amount == owed(pumps[..done], usages, at) }
 
     amounts = added(amounts, shares_of(pump, usages))
@@ -63,6 +67,8 @@ pub spec fn favors_lighter(amounts: [Coins], usages: [Usage]) -> Bool {
 }
 
 fn shares_of(pump: Pump, usages: [Usage]) -> List<Coins> {
+  proved require any usage in usages { is_served(usage.floor, pump) }
+  claim never panics
   claim result.size == usages.size and result.sum() == pump.cost
   claim every at, usage in usages {
     if usage.floor < pump.lowest_floor or usage.floor > pump.highest_floor { result[at] == 0 }
@@ -82,6 +88,8 @@ fn shares_of(pump: Pump, usages: [Usage]) -> List<Coins> {
 
 fn added(a: [Coins], b: [Coins]) -> List<Coins> {
   require a.size == b.size
+  proved require a.sum() + b.sum() <= Int.max_value()
+  claim never panics
   claim result.size == a.size and result.sum() == a.sum() + b.sum()
   claim every at, amount in result { amount == a[at] + b[at] }
 

@@ -134,6 +134,9 @@ proof fn tops_rise(base: Int, volumes: [Liters], low: Int, high: Int) {
 // Coins.
 pub fn charges(tariff: Tariff, base: Liters, volumes: [Liters]) -> List<Coins> {
   require volumes.is_sorted()
+  require volumes.sum(volume => i128(volume)) <= Int.max_value() - base
+  require tariff.cost(base + volumes.sum()) <= Int.max_value()
+  claim never panics
   claim result.size == volumes.size
   claim result.sum() == cost_of(tariff, base + volumes.sum()) - cost_of(tariff, base)
   claim every j in 0..result.size {
@@ -153,6 +156,11 @@ pub fn charges(tariff: Tariff, base: Liters, volumes: [Liters]) -> List<Coins> {
 
   base_cost = tariff.cost(base)
   tops = layer_tops(base, volumes)
+  prove every top in tops { base_cost <= cost_of(tariff, top) <= Int.max_value() } by {
+    more_water_never_costs_less(tariff, base, top)
+    more_water_never_costs_less(tariff, top, base + volumes.sum())
+  }
+
   costs = tops.map(top => Coins(Int(tariff.cost(top) - base_cost)))
   prove every rank in 1..costs.size { costs[rank - 1] <= costs[rank] } by {
     // This is why the costs rise.
@@ -174,6 +182,9 @@ pub fn leak_charges(
   volumes: [Liters],
 ) -> List<Coins> {
   require volumes.is_sorted(), volumes.size > 0
+  require volumes.sum(volume => i128(volume)) <= Int.max_value() - base - leaked
+  require tariff.cost(base + volumes.sum() + leaked) <= Int.max_value()
+  claim never panics
   claim result.size == volumes.size
   claim result.sum()
     == cost_of(tariff, base + volumes.sum() + leaked) - cost_of(tariff, base + volumes.sum())
@@ -195,6 +206,16 @@ pub fn leak_charges(
   // The heaviest user settles the bill, whichever way it was rounded. The others pay only toward
   // coins that the leak is sure to add, however much that user took.
   tops = layer_tops(base, volumes)
+  prove every top in tops {
+    0
+      <= least_cost_of(tariff, top, leaked)
+      <= cost_of(tariff, top + leaked) - cost_of(tariff, top)
+      <= Int.max_value()
+  } by {
+    extra_water_never_gets_cheaper(tariff, top, top, leaked)
+    more_water_never_costs_less(tariff, top + leaked, base + volumes.sum() + leaked)
+  }
+
   costs = List.filled_by(tops.size, rank => {
     top = tops[rank]
     cost = if rank < tops.size - 1 {
@@ -216,7 +237,9 @@ pub fn leak_charges(
 
 // Returns the building's volume at the top of each household's last layer.
 fn layer_tops(base: Liters, volumes: [Liters]) -> List<Liters> {
-  proved require volumes.is_sorted()
+  proved require volumes.is_sorted(), base + volumes.sum() <= Int.max_value()
+  claim never panics
+  claim every top in result { base <= top <= base + volumes.sum() }
   claim result.size == volumes.size
   claim every rank, top in result { top == volume_at(base, volumes, rank) }
   claim every rank in 1..result.size { result[rank - 1] <= result[rank] }
@@ -231,6 +254,8 @@ fn layer_tops(base: Liters, volumes: [Liters]) -> List<Liters> {
 
     invariant every i in 1..rank { tops[i - 1] <= tops[i] }
 
+    proof sum_bounds(volumes[rank..], each => each, volume, Int.max_value())
+    prove used + volume * (volumes.size - rank) <= base + volumes.sum()
     tops.push(used + volume * (volumes.size - rank))
     used += volume
   }
@@ -242,6 +267,7 @@ fn layer_tops(base: Liters, volumes: [Liters]) -> List<Liters> {
 // household at that rank.
 fn share_layers(costs: [Coins]) -> List<Coins> {
   proved require every rank in 1..costs.size { costs[rank - 1] <= costs[rank] }
+  claim never panics
   claim result.size == costs.size and result.sum() == (costs.last() else 0)
   claim every j in 0..result.size {
     every i in 0..j { result[i] <= result[j] }

@@ -42,7 +42,9 @@ pub spec fn cost_of(tariff: Tariff, liters: Int) -> Int {
 // Returns the coins that this much water costs, without the standing charge. Half a coin rounds up.
 // The result may be too large for Coins.
 pub fn Tariff.cost(self, liters: Liters) -> i128 {
+  claim never panics
   claim result == cost_of(self, liters)
+  claim result <= 1 << 103
 
   (@parts(liters) + parts_per_coin / 2) / parts_per_coin
 }
@@ -62,16 +64,25 @@ pub spec fn least_cost_of(tariff: Tariff, liters: Int, extra: Int) -> Int {
 // volume. A difference of two rounded costs wouldn't do, since it can fall by a coin as the volume
 // grows.
 pub fn Tariff.least_cost(self, liters: Liters, extra: Liters) -> i128 {
+  require extra <= Int.max_value() - liters
+  claim never panics
   claim result == least_cost_of(self, liters, extra)
 
   (@parts(liters + extra) - @parts(liters)) / parts_per_coin
 }
 
 fn Tariff.parts(self, liters: Liters) -> i128 {
+  claim never panics
   claim result == parts_in_tiers(@tiers, @tiers.size, liters)
+  claim result <= liters * Int.max_value()
 
   var parts: i128 = 0
   for at, tier in @tiers {
+    invariant parts == parts_in_tiers(@tiers, at, liters)
+    invariant parts
+      <= (if at < @tiers.size { min(liters, @tiers[at].above_liters) } else { liters })
+        * Int.max_value()
+
     top = if @tiers.get(at + 1) is some(next) { min(liters, next.above_liters) } else { liters }
     if top > tier.above_liters { parts += i128(top - tier.above_liters) * tier.price.units }
   }
