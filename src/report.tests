@@ -1,0 +1,53 @@
+// Reads the numbers back from what's printed, since the proofs stop at the Statement.
+import ./draws { sound_building }
+
+// The last `count` words of a line, as coins. Each has to have `places` digits after its
+// point.
+fn numbers_in(line: Str, count: Int, places: Int) -> List<Int> {
+  line.words().list().last_items(count).map(word => {
+    (_, fraction) = word.cut('.')
+    expect (fraction else "").size == places
+    word.replace(",", "").replace(".", "").to_int() else panic("{word} isn't a number")
+  })
+}
+
+fn items_and_total(share: Share) -> List<Int> {
+  items = share.charges
+  [items.consumption, items.common, items.leak, items.standing, items.pumping, share.total]
+}
+
+type FewPlaces = Int where 0 <= it <= 4
+
+test "the table has each share's own numbers, and its last row adds them up" (
+  seed: u64,
+  places: FewPlaces,
+) {
+  statement = billing.divide(sound_building(seed))
+  shares = statement.shares
+  lines = overview(statement, places).lines()
+  for at, share in shares {
+    line = lines[at + 1]
+    expect line.starts_with("{share.name}  ")
+    expect line.contains("estimate") == (share.usage.source != :meter)
+    expect line.words().list().last_items(7)[0] == share.usage.liters.with_commas()
+    expect numbers_in(line, 6, places) == items_and_total(share)
+  }
+
+  expect numbers_in(lines[shares.size + 1], 6, places)
+    == List.filled_by(6, column => shares.sum(share => items_and_total(share)[column]))
+  expect lines.has("The estimates were cut to fit the main meter.") == statement.estimates_were_cut
+}
+
+test "a slip has the share's own numbers, and nothing of the neighbors'" (
+  seed: u64,
+  places: FewPlaces,
+) {
+  statement = billing.divide(sound_building(seed))
+  for share in statement.shares {
+    expect statement.share_of(share.name.upper_ascii()) == share
+    text = slip(statement, share, places)
+    expect text.lines()[3..9].flat_map(line => numbers_in(line, 1, places))
+      == items_and_total(share)
+    expect text == slip(Statement { ..statement, shares: [share] }, share, places)
+  }
+}
