@@ -186,6 +186,20 @@ test "Leaks is an equal share of the leaked liters, and what they add to one's o
   }
 }
 
+test "Water is the exact share of one's own layers, but for rounding" (draw: Draw) {
+  building = draw.building()
+  statement = divide(building)
+  shares = statement.shares
+
+  // The bounds are those for Leaks, above.
+  var passed_on = 0.0
+  for rank, share in shares.sorted_by(share => (share.usage.liters, share.usage.position)) {
+    exact = layers_above(statement.common_liters, share.usage.liters, building.tariff, shares)
+    if rank > 0 { passed_on += 1.0 / F64(shares.size - rank) }
+    expect exact - 1.001 < F64(share.charges.consumption) < exact + passed_on + 1.001
+  }
+}
+
 test "nobody pays for the layers above their own use" (draw: Draw) {
   building = draw.building()
   statement = divide(building)
