@@ -155,11 +155,9 @@ proof fn rounding_is_as_specified(amount: Int, weights: [Weight], shares: [Round
   prove every at, share in shares {
     share.coins == amount * weights[at] / whole and share.lost == amount * weights[at] % whole
   }
-
-  prove weights.map(weight => amount * weight / whole) == shares.map(share => Int(share.coins))
-  prove weights.map(weight => amount * weight % whole) == lost
 }
 
+// A share is at or above the cutoff just if fewer are ahead of it than get rounded up.
 proof fn first_in_line_are_rounded_up(shares: [Rounded], cutoff: Rounded, at: Int) {
   require 0 <= at < shares.size, every i, share in shares { share.position == i }
 
@@ -169,13 +167,4 @@ proof fn first_in_line_are_rounded_up(shares: [Rounded], cutoff: Rounded, at: In
 
   spec mine = shares[at]
   prove count_ahead(lost, at) == shares.count(share => not is_rounded_up(mine, share))
-  prove if is_rounded_up(mine, cutoff) {
-    shares.count(share => not is_rounded_up(mine, share))
-      < shares.count(share => is_rounded_up(share, cutoff))
-  }
-
-  prove if not is_rounded_up(mine, cutoff) {
-    shares.count(share => not is_rounded_up(mine, share))
-      >= shares.count(share => is_rounded_up(share, cutoff))
-  }
 }

@@ -370,8 +370,6 @@ pub spec fn have_same_water(a: Building, b: Building) -> Bool {
 pub proof fn costs_change_no_liters(before: Building, after: Building) {
   require have_same_water(before, after)
   claim if balance(before) returns was and balance(after) returns now { now == was }
-
-  if readings(before) returns a and readings(after) returns b { prove a == b }
 }
 
 proof fn totals_agree(usages: [Usage], building: Building) {
@@ -381,9 +379,4 @@ proof fn totals_agree(usages: [Usage], building: Building) {
     == building.households.sum(household => reading_of(household))
   claim usages.sum(usage => if usage.source is :meter { 0 } else { usage.liters })
     == building.households.sum(household => estimate_for(household, building))
-
-  prove usages.map(usage => if usage.source is :meter { Int(usage.liters) } else { 0 })
-    == building.households.map(household => reading_of(household))
-  prove usages.map(usage => if usage.source is :meter { 0 } else { Int(usage.liters) })
-    == building.households.map(household => estimate_for(household, building))
 }

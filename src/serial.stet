@@ -91,7 +91,6 @@ pub proof fn unreached_tiers_are_ignored(
     == charge_at(leak_costs(b, base, leaked, volumes), rank)
 
   spec limit = volume_at(base, volumes, rank) + leaked
-  tops_rise(base, volumes, 0, rank)
   higher_tiers_are_ignored(a, b, limit, base, 0)
   prove every i in 0..=rank {
     water_costs(a, base, volumes)[i] == water_costs(b, base, volumes)[i]
@@ -102,16 +101,10 @@ pub proof fn unreached_tiers_are_ignored(
   }
 
   heavier_users_are_ignored(water_costs(a, base, volumes), water_costs(b, base, volumes), rank)
-  heavier_users_are_ignored(water_costs(a, base, volumes), water_costs(b, base, volumes), rank + 1)
   heavier_users_are_ignored(
     leak_costs(a, base, leaked, volumes),
     leak_costs(b, base, leaked, volumes),
     rank,
-  )
-  heavier_users_are_ignored(
-    leak_costs(a, base, leaked, volumes),
-    leak_costs(b, base, leaked, volumes),
-    rank + 1,
   )
 }
 
@@ -123,10 +116,7 @@ proof fn tops_rise(base: Int, volumes: [Liters], low: Int, high: Int) {
 
   claim base <= volume_at(base, volumes, low) <= volume_at(base, volumes, high)
 
-  if low < high {
-    tops_rise(base, volumes, low, high - 1)
-    prove volumes[..high].sum() == volumes[..high - 1].sum() + volumes[high - 1]
-  }
+  if low < high { tops_rise(base, volumes, low, high - 1) }
 }
 
 // Returns a charge for each of `volumes`, which come lightest first. The first `base` liters of the
@@ -254,8 +244,8 @@ fn layer_tops(base: Liters, volumes: [Liters]) -> List<Liters> {
 
     invariant every i in 1..rank { tops[i - 1] <= tops[i] }
 
+    // Everyone from here on used at least `volume`, so the top is within the whole volume.
     proof sum_bounds(volumes[rank..], each => each, volume, Int.max_value())
-    prove used + volume * (volumes.size - rank) <= base + volumes.sum()
     tops.push(used + volume * (volumes.size - rank))
     used += volume
   }

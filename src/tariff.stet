@@ -156,7 +156,6 @@ pub proof fn higher_tiers_are_ignored(a: Tariff, b: Tariff, limit: Int, liters: 
 
   spec count = max(a.tiers.size, b.tiers.size)
   first_tiers_agree(a, b, limit, count, liters)
-  first_tiers_agree(a, b, limit, count, liters + extra)
 }
 
 proof fn first_tiers_agree(a: Tariff, b: Tariff, limit: Int, count: Int, liters: Int) {

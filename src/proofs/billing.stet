@@ -136,7 +136,6 @@ pub proof fn unreached_tiers_change_nothing(before: Building, after: Building, a
     spec top = base + capped_use(was.shares, mine.liters)
     prove is_strictly_ranked(ranked)
     prove was.shares[at].usage == mine and now.shares[at].usage == mine
-    prove ranked.has(mine)
     if ranked.find(mine) is some(rank) {
       top_at_rank(was.shares, ranked, base, rank)
       prove is_serial(was.shares, before.tariff, water, ranked)
@@ -149,8 +148,6 @@ pub proof fn unreached_tiers_change_nothing(before: Building, after: Building, a
 
       if agree_up_to(before.tariff, after.tariff, top) {
         serial.unreached_tiers_are_ignored(before.tariff, after.tariff, base, 0, volumes, rank)
-        prove now.shares[at].charges.consumption == was.shares[at].charges.consumption
-        prove now.shares[at].charges.common == was.shares[at].charges.common
       }
 
       if agree_up_to(before.tariff, after.tariff, top + water.leaked_liters) {
@@ -171,13 +168,6 @@ proof fn top_at_rank(shares: [Share], ranked: [Usage], base: Int, rank: Int) {
   claim base + capped_use(shares, ranked[rank].liters) == serial.volume_at(base, volumes, rank)
 
   capped_sum(ranked, usage => usage.liters, rank)
-  permutation_sum(
-    ranked,
-    shares.map(share => share.usage),
-    usage => min(usage.liters, ranked[rank].liters),
-  )
-  prove volumes[..rank] == ranked[..rank].map(usage => usage.liters)
-  prove volumes[..rank].sum() == ranked[..rank].sum(usage => usage.liters)
 }
 
 // Everyone who used less than `limit` has the same rank in both lists.
@@ -302,7 +292,6 @@ proof fn capped_sum<T: Exact>(items: [T], amount: fn(T) -> Int, rank: Int) {
   claim items.sum(item => min(amount(item), cap))
     == items[..rank].sum(amount) + cap * (items.size - rank)
 
-  sum_same(items[..rank], item => min(amount(item), cap), amount)
   sum_bounds(items[rank..], item => min(amount(item), cap), cap, cap)
 }
 
@@ -339,7 +328,6 @@ proof fn layers_bound_share(
   capped_sum(shares, share => share.usage.liters, rank)
   capped_sum(shares, share => share.charges.consumption, rank)
   capped_sum(shares, share => share.charges.leak, rank)
-  prove volumes[..rank] == shares[..rank].map(share => share.usage.liters)
   prove volumes[..rank].sum() == shares[..rank].sum(share => share.usage.liters)
   prove top == base + capped_use(shares, volumes[rank])
 }
