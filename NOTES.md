@@ -12,6 +12,7 @@ None.
 6. I don't pay for a pump that doesn't serve my floor.
 7. When a heavier user takes more through a meter that was read, neither my consumption charge nor my leak charge changes.
 8. The leak charges come to exactly what the leak added to the bill, and no item is negative.
+9. A building is only refused for a mistake that it really has.
 
 ## Other rules
 - Layers are per household, so a "heavier user" is one that used more liters. Sizes count only toward estimates and common use.
@@ -26,4 +27,4 @@ None.
 - Nothing is carried between bills. To settle an estimate later, make the next opening reading the last known one plus the liters that were estimated.
 - A vacant apartment pays for leaks, the standing charge and whatever its own meter shows.
 - Common use is split equally if nobody was at home at all, and so is a pump whose floors used no water.
-- These are refused: a tariff whose price falls, a meter that ran backward, private meters that add up to more than the main one, a pump that serves nobody, two names that differ only in case or outer spaces, an unknown JSON field, and a bill or an estimate beyond 2^63 - 1.
+- These are refused: a tariff whose price falls, a meter that ran backward, private meters that add up to more than the main one (common use's included), a pump that serves nobody, two names that differ only in case or outer spaces, an unknown JSON field, and a bill or an estimate beyond 2^63 - 1.

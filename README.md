@@ -59,19 +59,36 @@ for share in statement.shares { Console.print("{share.name} pays {share.total} c
 The parts can be used alone too, such as `serial.charges` and `serial.leak_charges` for the layers, and `metering.balance` for the estimates.
 
 ## What's proved
-For every building whose bill the library divides:
+The proofs start at a `Building`, and stop at the `Statement` that `billing.divide` returns for it.
+
+For every building:
+- `divide` ends, and never panics, so nothing overflows and no item is negative. Running out of memory isn't covered.
+- It's refused just if it has a repeated name, a pump that serves nobody, a meter that ran backward, meters that exceed the main one, or a bill or an estimate beyond 2^63 - 1. The mistake that a refusal names is really there. Names are compared by the standard library's `unicode.name_key`, and that this ignores case and outer spaces is only tested.
+
+For every building whose bill is divided:
 - The shares add up to the bill, to the coin. The bill is the tariff's cost of the main meter's water, plus the standing charge and the pumps. Each share is the sum of its items.
 - Of two households on the same floor with the same person-days, the one that used less doesn't pay more in total.
-- If more water goes through one household's meter and the main one, and nothing else changes, every lighter user's Water and Leaks stay exactly the same.
-- If no estimate was cut, and more water goes through the main meter alone, to a leak or an unread household, everybody's Water stays exactly the same.
 - Leaks, over all households, is the cost of the main meter's liters, less the cost of those liters without the leak.
-- A consumption charge includes nothing of the layers above that household's own use.
+- Take any household, and the volume that the building would have used if nobody had used more than it did. If nobody had paid more than it either, Water wouldn't add up to more than that volume costs above common use, nor Leaks to more than the leak would add to that.
 - The households' liters, common use and leaks add up to the main meter, and a meter that was read is billed as read.
 - Person-days leave out exactly the vacant days, even if vacancies overlap.
-- A household on a floor that no pump serves pays no pumping. Which pumps the other households pay for is only tested.
+- An estimate is the person-days at the rate of the household's history, or else at the standard one. If the estimates don't fit in the unexplained water, and only then, all are cut in the same proportion and rounded down.
+- Common use, the standing charge and each pump are divided as the table above says. Each exact share is rounded down, and the odd coins go to those that lost most, with ties settled as NOTES.md says.
+
+For any two bills that are both divided, and differ in just one of these ways:
+- If more water goes through one household's meter and the main one, every lighter user's Water and Leaks stay exactly the same.
+- If no estimate was cut, and more water goes through the main meter alone, to a leak or an unread household, everybody's Water stays exactly the same.
+- If tiers change that the building wouldn't have reached, leak included, had nobody used more than some household, then its whole share stays exactly the same. If only the leak would have reached them, its Water and Common do.
+- If pumps that don't serve a household's floor are added, removed or repriced, its whole share stays exactly the same.
+
+## What's checked at run time
+- The rules of the input's types, such as that prices never fall and that no amount is negative, are checked whenever such a value is read or built.
+- The parts that can be used alone, such as `serial.charges`, check their `require` lines on every call, and panic if one is broken.
 
 ## What's only tested
-- The sizes of estimates, and that common use, the standing charge and pumps are divided as the table above says.
 - That a household's Water is within rounding of the exact serial share, and its Leaks within rounding of the two parts in the table.
-- Which buildings are refused, and that the others are divided without a panic. Overflow, and that no item is negative, are checked on every call.
-- Reading the JSON, and all that the command prints. A script runs it on 100,000 households, which takes about a second.
+- Reading the JSON, finding a household by its name, the exit codes, and all that the command prints. The table and the slips of drawn buildings are read back and compared with their statements.
+- That examples/library.stet runs, and prints what it says.
+- The size of a real run. A script runs the command on 100,000 households, which takes about a second.
+
+The tests also compare whole statements and refusals of drawn buildings with a plain model, [src/model.tests](src/model.tests), which calls none of the library's functions.
