@@ -1,0 +1,21 @@
+#!/bin/sh
+# Adds the library to another project, as README.md says to, and calls it from there.
+set -eu
+top=$(cd "$(dirname "$0")/.." && pwd)
+
+stet new caller tool empty > /dev/null
+cd caller
+stet add "$top/src" one_meter/billing
+
+# Runs the program in the file $1, whose imports name the library's modules by their paths.
+run() {
+  sed -e 's#^import \.\./src/billing#import one_meter/billing#' \
+    -e 's#^import \.\./src/#import one_meter/billing/#' "$1" > src/main.stet
+  stet run > printed.txt
+  diff - printed.txt
+}
+
+run "$top/examples/library.stet" <<'END'
+Ada pays 200 cents
+Bo pays 2800 cents
+END
