@@ -19,3 +19,13 @@ run "$top/examples/library.stet" <<'END'
 Ada pays 200 cents
 Bo pays 2800 cents
 END
+
+run "$top/examples/parts.stet" <<'END'
+Liters: [2000, 9000], and 1000 leaked
+Water: [200, 1300]
+Leaks: [50, 450]
+Pumping: [0, 70]
+100 coins by residents: [33, 67]
+Used 9,000 liters, by estimate (standard)
+Refused: the building's own meters add up to 2000 liters, but the main meter has only 1000
+END
