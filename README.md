@@ -56,7 +56,13 @@ statement = billing.divide(building)
 for share in statement.shares { Console.print("{share.name} pays {share.total} cents") }
 ```
 
-The parts can be used alone too, such as `serial.charges` and `serial.leak_charges` for the layers, and `metering.balance` for the estimates.
+The parts can be used alone too, such as `serial.charges` and `serial.leak_charges` for the layers, and `metering.balance` for the estimates. [examples/parts.stet](examples/parts.stet) calls each one.
+
+To use the library in another Stet project, run this there, with the path of this project's src folder:
+
+    $ stet add PATH/src water/billing
+
+Then write `import water/billing`, and for the other modules, `import water/billing/building` and so on.
 
 ## What's proved
 The proofs start at a `Building`, and stop at the `Statement` that `billing.divide` returns for it.
@@ -88,7 +94,7 @@ For any two bills that are both divided, and differ in just one of these ways:
 ## What's only tested
 - That a household's Water is within rounding of the exact serial share, and its Leaks within rounding of the two parts in the table.
 - Reading the JSON, finding a household by its name, the exit codes, and all that the command prints. The table and the slips of drawn buildings are read back and compared with their statements.
-- That examples/library.stet runs, and prints what it says.
+- That another project can add the library, and that both programs in examples/ print the right answers there.
 - The size of a real run. A script runs the command on 100,000 households, which takes about a second.
 
 The tests also compare whole statements and refusals of drawn buildings with a plain model, [src/model.tests](src/model.tests), which calls none of the library's functions.

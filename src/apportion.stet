@@ -2,6 +2,9 @@
 //
 // Decimal's `split_by_weights` does this too, but it claims nothing about who gets an odd coin, and
 // "using less never costs more" depends on that.
+
+pub module
+
 import ./units { Coins }
 
 pub type Weight = Int where it >= 0

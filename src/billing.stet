@@ -1,4 +1,7 @@
 // The library's entry point: `divide` turns a Building into a Statement.
+
+pub module
+
 part proofs/billing
 
 import json { Json }
@@ -38,8 +41,8 @@ pub fn Statement.share_of(self, name: Str) -> read Share? {
   @shares.first_where(share => unicode.name_key(share.name) == key)
 }
 
-// Divides the building's bill among its households, or fails with a Refusal.
-pub fn divide(building: Building) -> Statement {
+// Divides the building's bill among its households.
+pub fn divide(building: Building) -> Statement fails Refusal {
   claim succeeds == has_no_mistake(building)
   claim never panics
   claim terminates

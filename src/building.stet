@@ -1,4 +1,7 @@
 // All that's known about one building for one bill.
+
+pub module
+
 import json { Json }
 import unicode
 import ./period { Period }

@@ -1,4 +1,7 @@
 // Works out where the main meter's water went.
+
+pub module
+
 import ./building { Building, CommonUse, Household, PersonDays, Refusal }
 import ./period { days_at_home }
 import ./units { Liters }
@@ -23,7 +26,7 @@ pub data Balance {
 }
 
 // Returns each household's use, in the building's order, and calls whatever is left over a leak.
-pub fn balance(building: Building) -> Balance {
+pub fn balance(building: Building) -> Balance fails Refusal {
   claim never panics
   claim succeeds == can_balance(building)
   claim if fails refusal { is_justified(refusal, building) }

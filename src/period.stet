@@ -1,4 +1,7 @@
 // Billing periods and vacancies.
+
+pub module
+
 import time
 
 // Both days are included.

@@ -1,4 +1,7 @@
 // Divides the cost of each pump among the floors that it serves.
+
+pub module
+
 import ./apportion { Weight }
 import ./building { Pump }
 import ./metering { Usage }

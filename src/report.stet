@@ -1,4 +1,7 @@
 // Writes a Statement for people to read.
+
+pub module
+
 import decimal { Places }
 import printf
 import unicode

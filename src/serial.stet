@@ -2,6 +2,9 @@
 //
 // The lightest user's volume is a layer that everybody reached, so everybody shares its cost. The
 // next layer goes up to the second lightest user's volume, and is shared by the others, and so on.
+
+pub module
+
 import ./tariff {
   Tariff, agree_up_to, cost_of, extra_water_never_gets_cheaper, higher_tiers_are_ignored,
   least_cost_of, more_water_never_costs_less,

@@ -1,4 +1,7 @@
 // What the utility charges for the whole building's water.
+
+pub module
+
 import ./units { Coins, Liters }
 
 // Coins for a cubic meter, which is 1,000 liters. Utilities often quote fractions of a coin.

@@ -5,12 +5,12 @@ top=$(cd "$(dirname "$0")/.." && pwd)
 
 stet new caller tool empty > /dev/null
 cd caller
-stet add "$top/src" one_meter/billing
+stet add "$top/src" water/billing
 
 # Runs the program in the file $1, whose imports name the library's modules by their paths.
 run() {
-  sed -e 's#^import \.\./src/billing#import one_meter/billing#' \
-    -e 's#^import \.\./src/#import one_meter/billing/#' "$1" > src/main.stet
+  sed -e 's#^import \.\./src/billing#import water/billing#' \
+    -e 's#^import \.\./src/#import water/billing/#' "$1" > src/main.stet
   stet run > printed.txt
   diff - printed.txt
 }
