@@ -1,5 +1,6 @@
 // Reads the numbers back from what's printed, since the proofs stop at the Statement.
 import ./draws { sound_building }
+import ./samples { metered, tower }
 
 // The last `count` words of a line, as coins. Each has to have `places` digits after its
 // point.
@@ -50,4 +51,20 @@ test "a slip has the share's own numbers, and nothing of the neighbors'" (
       == items_and_total(share)
     expect text == slip(Statement { ..statement, shares: [share] }, share, places)
   }
+}
+
+fn statement_for(name: Str) -> Statement { billing.divide(tower(9, [metered(name, 9)])) }
+
+test "a direction mark, as in a Hebrew or Arabic name, doesn't spoil the name on a slip" {
+  mark = each("\u{200e}", "\u{200f}", "\u{61c}")
+  statement = statement_for("דירה {mark}12")
+  expect overview(statement, 2).lines()[1].starts_with("דירה 12  ")
+  expect slip(statement, statement.shares[0], 2).lines()[0] == "דירה 12, floor 1, 30 person-days"
+}
+
+test "a name can't add a line to the table or a slip, or send the terminal an escape" {
+  control = each("\n", "\u{1b}", "\u{202e}")
+  statement = statement_for("1{control}A")
+  expect overview(statement, 2).lines()[1].starts_with("1\u{fffd}A  ")
+  expect slip(statement, statement.shares[0], 2).lines()[0] == "1\u{fffd}A, floor 1, 30 person-days"
 }
