@@ -27,4 +27,5 @@ None.
 - Nothing is carried between bills. To settle an estimate later, make the next opening reading the last known one plus the liters that were estimated.
 - A vacant apartment pays for leaks, the standing charge and whatever its own meter shows.
 - Common use is split equally if nobody was at home at all, and so is a pump whose floors used no water.
+- In the table and on a slip, a name's invisible direction marks are left out, and a control character shows as U+FFFD.
 - These are refused: a tariff whose price falls, a meter that ran backward, private meters that add up to more than the main one (common use's included), a pump that serves nobody, two names that differ only in case or outer spaces, an unknown JSON field, and a bill or an estimate beyond 2^63 - 1.

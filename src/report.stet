@@ -3,7 +3,6 @@
 pub module
 
 import decimal { Places }
-import printf
 import unicode
 import ./billing { Charges, Share, Statement }
 import ./metering { Source }
@@ -73,8 +72,10 @@ pub fn slip(statement: Statement, share: Share, places: Places) -> Text {
   rows.push(["Total", money(share.total, places)])
 
   usage = share.usage
-  var text = "{printf.replace_control_chars(share.name)}, floor {usage.floor}, "
-  text += "{usage.person_days.with_noun("person-day", "person-days")}\n"
+  person_days = usage.person_days.with_noun("person-day", "person-days")
+
+  // As a table's cell, the name is made safe to print in the same way as in the overview.
+  var text = unicode.format_table([["{share.name}, floor {usage.floor}, {person_days}"]], [])
   text += "Used {volume(usage.liters)}, by {describe(usage.source)}\n\n"
   text += unicode.format_table(rows, [:left, :right])
   text += "\nThe building's bill was {money(statement.bill, places)}.\n"
