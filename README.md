@@ -93,6 +93,7 @@ For any two bills that are both divided, and differ in just one of these ways:
 
 ## What's only tested
 - That a household's Water is within rounding of the exact serial share, and its Leaks within rounding of the two parts in the table.
+- That using less never costs more between floors too, if the same pumps serve both.
 - Reading the JSON, finding a household by its name, the exit codes, and all that the command prints. The table and the slips of drawn buildings are read back and compared with their statements.
 - That another project can add the library, and that both programs in examples/ print the right answers there.
 - The size of a real run. A script runs the command on 100,000 households, which takes about a second.

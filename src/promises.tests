@@ -72,15 +72,19 @@ test "the shares add up to the bill, and the water to the main meter" (draw: Dra
     == building.main_liters
 }
 
-fn are_alike(a: Share, b: Share) -> Bool {
-  a.usage.floor == b.usage.floor and a.usage.person_days == b.usage.person_days
+// They may be on different floors, which the proof doesn't cover.
+fn are_alike(a: Share, b: Share, pumps: [Pump]) -> Bool {
+  a.usage.person_days == b.usage.person_days
+    and pumps.all(pump => pump.serves(a.usage.floor) == pump.serves(b.usage.floor))
 }
 
 test "among otherwise equal households, using less never costs more" (draw: Draw) {
-  shares = divide(draw.building()).shares
+  building = draw.building()
+  shares = divide(building).shares
   for a in shares {
     for b in shares {
-      if are_alike(a, b) and a.usage.liters < b.usage.liters { expect a.total <= b.total }
+      if a.usage.liters >= b.usage.liters { continue }
+      if are_alike(a, b, building.pumps) { expect a.total <= b.total }
     }
   }
 }
