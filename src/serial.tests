@@ -42,12 +42,14 @@ test "a charge is close to the exact sum of its layers' shares" (
     F64(Int(tariff.cost(Int(base) + volumes.sum(volume => min(volume, level)))))
   })
 
+  sharers = List.filled_by(256, level => volumes.count(volume => volume >= level))
+
   // Each rounding passes on less than a coin, which the heavier users share.
   var passed_on = 0.0
   for rank, charge in charges(tariff, base, volumes) {
     var exact = 0.0
     for level in 1..=volumes[rank] {
-      exact += (cost_up_to[level] - cost_up_to[level - 1]) / F64(volumes.count(v => v >= level))
+      exact += (cost_up_to[level] - cost_up_to[level - 1]) / F64(sharers[level])
     }
 
     if rank > 0 { passed_on += 1.0 / F64(volumes.size - rank) }
