@@ -1,7 +1,7 @@
 # Notes
 
 ## Open questions
-- **Should an estimate be settled once the meter is read?** Today it isn't, so the neighbors never get back what they paid for an unread household's extra water. In the example tower, if 3A takes 20,000 liters beyond its estimate, they add 122.00 to the bill, and the others pay 96.30 of that as Leaks. Settling would need a new input, such as an amount carried over from the last bill.
+- **Should an estimate be settled once the meter is read?** Today it isn't, so the neighbors never get back what they paid for an unread household's extra water. In the example tower, if 3A takes 20,000 liters beyond its estimate, the bill rises by 122.00, and the others pay 96.30 of that as Leaks. Settling would need a new input, such as an amount carried over from the last bill.
 - **Should names that look the same count as the same?** Today an invisible character, such as a pasted zero-width space, makes a name different. So an apartment that's listed once with it and once without is billed twice, and `--for` needs the character too. Ignoring such characters would refuse the first and find the second.
 
 ## Rules that must always hold
