@@ -257,3 +257,97 @@ test "a vacant apartment pays only its equal part of a leak" with scenarios {
     expect run_command("- --json", input: input) == printed(expected)
   })
 }
+
+// June's bill for up to three households with these names, which used 2, 6 and 7 m³.
+fn building_named(names: [Str]) -> Text {
+  liters = [2000, 6000, 7000]
+  households = List.filled_by(names.size, at => {
+    "\{\"name\": \"{names[at]}\", \"floor\": 1, \"residents\": 1, "
+      + "\"opening\": 0, \"closing\": {liters[at]}}"
+  })
+
+  tiers = `{"above_liters": 0, "price": 100}, {"above_liters": 6000, "price": 300}`
+  """
+    \{"period": \{"first": "2026-06-01", "last": "2026-06-30"},
+     "tariff": \{"tiers": [{tiers}], "standing_charge": 600},
+     "main_liters": {liters[..names.size].sum()}, "households": [{households.join(", ")}]}
+    """
+}
+
+test "a copy of a name with an invisible character or other spaces is listed twice" with scenarios {
+  with_tool(() => {
+    expect run_command("-", input: building_named(["1A", "1B", "1A\u{200b}"]))
+      == refusal("1A\u{200b} is listed twice")
+    expect run_command("-", input: building_named(["Flat 1", "flat\u{a0} 1"]))
+      == refusal("flat\u{a0} 1 is listed twice")
+  })
+}
+
+test "a name that's copied from the table finds its slip" with scenarios {
+  expected = """
+    דירה 12, floor 1, 30 person-days
+    Used 2,000 liters, by meter
+
+    Water     2.00
+    Common    0.00
+    Leaks     0.00
+    Standing  3.00
+    Pumping   0.00
+    Total     5.00
+
+    The building's bill was 18.00.
+    Common use was 0 liters, and leaks took 0 liters.
+    """
+
+  input = building_named(["דירה \u{200f}12", "דירה 13"])
+  with_tool(() => {
+    expect run_command("- --for 'דירה 12'", input: input) == printed(expected)
+  })
+}
+
+test "a name that's pasted with an invisible character finds its slip" with scenarios {
+  expected = """
+    Flat 2, floor 1, 30 person-days
+    Used 6,000 liters, by meter
+
+    Water     10.00
+    Common     0.00
+    Leaks      0.00
+    Standing   3.00
+    Pumping    0.00
+    Total     13.00
+
+    The building's bill was 18.00.
+    Common use was 0 liters, and leaks took 0 liters.
+    """
+
+  input = building_named(["Flat 1", "Flat 2"])
+  with_tool(() => {
+    expect run_command("- --for 'Flat\u{202f}2 \u{200e}'", input: input) == printed(expected)
+  })
+}
+
+test "JSON gives a name just as it was entered" with scenarios {
+  expected = "\{\"name\":\"\u{feff} 1B\","
+    + `"usage":{"position":1,"floor":1,"person_days":30,"liters":6000,"source":"meter"},`
+    + `"charges":{"consumption":1000,"common":0,"leak":0,"standing":300,"pumping":0},"total":1300}`
+  input = building_named(["1A", "\u{feff} 1B"])
+  with_tool(() => {
+    expect run_command("- --for 1b --json", input: input) == printed(expected)
+  })
+}
+
+test "a space inside a name, or a letter of another alphabet, makes it another's" with scenarios {
+  expected = """
+    Household  Reading  Liters  Water  Common  Leaks  Standing  Pumping  Total
+    1A         meter     2,000   2.00    0.00   0.00      2.00     0.00   4.00
+    1 A        meter     6,000  14.00    0.00   0.00      2.00     0.00  16.00
+    1\u{410}         meter     7,000  17.00    0.00   0.00      2.00     0.00  19.00
+    All                 15,000  33.00    0.00   0.00      6.00     0.00  39.00
+
+    Common use was 0 liters, and leaks took 0 liters.
+    """
+
+  input = building_named(["1A", "1 A", "1\u{410}"])
+  with_tool(() => { expect run_command("-", input: input) == printed(expected) })
+}
