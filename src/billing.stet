@@ -9,6 +9,7 @@ import unicode
 import ./apportion { Weight }
 import ./building { Building, Pump, Refusal, has_distinct_names, is_listed_twice }
 import ./metering { Balance, Usage }
+import ./names
 import ./pumping
 import ./serial
 import ./tariff { Tariff, agree_up_to, cost_of, more_water_never_costs_less }

@@ -7,6 +7,34 @@ import ./metering { Source, Usage }
 import ./period { Period }
 import ./tariff { Tariff }
 
+// Unicode's default ignorable code points.
+pub fn is_invisible(c: Char) -> Bool {
+  Int(c) is 0xad | 0x34f | 0x61c | 0x115f | 0x1160 | 0x17b4 | 0x17b5 | 0x180b..=0x180f
+    | 0x200b..=0x200f | 0x202a..=0x202e | 0x2060..=0x206f | 0x3164 | 0xfe00..=0xfe0f | 0xfeff
+    | 0xffa0 | 0xfff0..=0xfff8 | 0x1bca0..=0x1bca3 | 0x1d173..=0x1d17a | 0xe0000..=0xe0fff
+}
+
+pub fn is_whitespace(c: Char) -> Bool {
+  Int(c) is 9..=13 | 0x20 | 0x85 | 0xa0 | 0x1680 | 0x2000..=0x200a | 0x2028 | 0x2029 | 0x202f
+    | 0x205f | 0x3000
+}
+
+// What's compared of a name whose letters are in ASCII.
+pub fn compared_name(name: Str) -> Text {
+  var compared = "", is_after_space = false
+  for c in name.chars {
+    if is_whitespace(c) {
+      is_after_space = true
+    } else if not is_invisible(c) {
+      if is_after_space and compared != "" { compared.push(' ') }
+      compared.push_char(c.lower_ascii())
+      is_after_space = false
+    }
+  }
+
+  compared
+}
+
 pub fn person_days(household: Household, period: Period) -> Int {
   days = period.first.through(period.last)
   Int(household.residents)

@@ -4,10 +4,10 @@ import ./building { Building, History, Pump, Refusal }
 import ./draws { sound_building }
 import ./model
 
-// Every reason that there is to refuse a building whose names are in ASCII.
+// Every reason that there is to refuse a building whose names' letters are in ASCII.
 fn mistakes(building: Building) -> List<Refusal> {
   var found = List<Refusal>()
-  names = building.households.map(household => household.name.trim().lower_ascii())
+  names = building.households.map(household => model.compared_name(household.name))
   for at, household in building.households {
     if names[..at].has(names[at]) { found.push(:repeated_name(household.name)) }
     (liters, _) = model.uncut_liters(household, building)
@@ -33,6 +33,7 @@ fn mistakes(building: Building) -> List<Refusal> {
 // Each takes a building to the edge of one refusal, or just over it.
 type Change =
   | rename
+  | paste_name
   | add_pump
   | turn_meter_back
   | lower_main
@@ -50,6 +51,10 @@ fn apply(edit building: Building, change: Change, pick: Int, is_over: Bool) {
     :rename => {
       name = building.households[0].name.upper_ascii()
       building.households[at].name = if is_over { " {name} " } else { "{name}." }
+    }
+    :paste_name => {
+      gap = if is_over { "\u{a0}\u{200f} " } else { "\u{200b}" }
+      building.households[at].name = "\u{feff}flat{gap}0"
     }
     :add_pump => {
       floor = household.floor + over

@@ -348,3 +348,23 @@ proof fn bounds_ignore_order(
     pays_for_no_higher_layer(share, in_order, tariff, base, leaked)
   }
 }
+
+// No apartment is billed twice because a copy of its name has other invisible characters.
+pub proof fn nobody_is_billed_twice(building: Building, first: Int, second: Int) {
+  require 0 <= first < second < building.households.size
+  require names.look_the_same(building.households[first].name, building.households[second].name)
+  claim not (divide(building) returns _)
+}
+
+// A household's name finds its own share, whatever invisible characters are added or left out.
+pub proof fn name_finds_own_share(building: Building, at: Int, typed: Str) {
+  require 0 <= at < building.households.size
+  require names.look_the_same(typed, building.households[at].name)
+  claim if divide(building) returns statement { statement.share_of(typed) == statement.shares[at] }
+}
+
+// Invisible characters never change which share a name finds, or whether it finds one.
+pub proof fn invisible_characters_change_no_search(statement: Statement, a: Str, b: Str) {
+  require names.look_the_same(a, b)
+  claim statement.share_of(a) == statement.share_of(b)
+}
