@@ -5,7 +5,6 @@ pub module
 part proofs/billing
 
 import json { Json }
-import unicode
 import ./apportion { Weight }
 import ./building { Building, Pump, Refusal, has_distinct_names, is_listed_twice }
 import ./metering { Balance, Usage }
@@ -36,10 +35,10 @@ pub data Statement {
 pub Share is Json
 pub Statement is Json
 
-// Finds a household's share by its name, ignoring case and spaces around it.
+// Finds a household's share by its name, as `names.key` compares them.
 pub fn Statement.share_of(self, name: Str) -> read Share? {
-  key = unicode.name_key(name)
-  @shares.first_where(share => unicode.name_key(share.name) == key)
+  key = names.key(name)
+  @shares.first_where(share => names.key(share.name) == key)
 }
 
 // Divides the building's bill among its households.

@@ -3,7 +3,7 @@
 pub module
 
 import json { Json }
-import unicode
+import ./names
 import ./period { Period }
 import ./tariff { Tariff }
 import ./units { Coins, Liters }
@@ -20,7 +20,7 @@ pub data Building {
 
 pub Building is Json
 
-// Returns a name that two households have, ignoring case and spaces around it.
+// Returns a name that two households have, as `names.key` compares them.
 pub fn Building.repeated_name(self) -> Text? {
   claim (result is none) == has_distinct_names(self)
   claim if result is some(name) { is_listed_twice(name, self) }
@@ -28,10 +28,10 @@ pub fn Building.repeated_name(self) -> Text? {
   var seen = Set<Text>()
   for done, household in @households {
     invariant every key in seen {
-      any i in 0..done { unicode.name_key(@households[i].name) == key }
+      any i in 0..done { names.key(@households[i].name) == key }
     }
 
-    if not seen.add(unicode.name_key(household.name)) { return household.name }
+    if not seen.add(names.key(household.name)) { return household.name }
   }
 
   none
@@ -41,7 +41,7 @@ pub spec fn has_distinct_names(building: Building) -> Bool {
   households = building.households
   every j in 0..households.size {
     every i in 0..j {
-      unicode.name_key(households[i].name) != unicode.name_key(households[j].name)
+      names.key(households[i].name) != names.key(households[j].name)
     }
   }
 }
@@ -50,7 +50,7 @@ pub spec fn is_listed_twice(name: Str, building: Building) -> Bool {
   households = building.households
   any j in 0..households.size {
     households[j].name == name and any i in 0..j {
-      unicode.name_key(households[i].name) == unicode.name_key(households[j].name)
+      names.key(households[i].name) == names.key(households[j].name)
     }
   }
 }

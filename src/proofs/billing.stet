@@ -1,5 +1,5 @@
 // The claims that compare two bills, such as that a heavier user can't raise a lighter one's
-// charge, and the lemmas that `divide` needs about its sorting.
+// charge, the claims about names, and the lemmas that `divide` needs about its sorting.
 part of billing
 
 spec fn comes_before(a: Usage, b: Usage) -> Bool {
@@ -354,6 +354,8 @@ pub proof fn nobody_is_billed_twice(building: Building, first: Int, second: Int)
   require 0 <= first < second < building.households.size
   require names.look_the_same(building.households[first].name, building.households[second].name)
   claim not (divide(building) returns _)
+
+  names.same_look_same_key(building.households[first].name, building.households[second].name)
 }
 
 // A household's name finds its own share, whatever invisible characters are added or left out.
@@ -361,6 +363,14 @@ pub proof fn name_finds_own_share(building: Building, at: Int, typed: Str) {
   require 0 <= at < building.households.size
   require names.look_the_same(typed, building.households[at].name)
   claim if divide(building) returns statement { statement.share_of(typed) == statement.shares[at] }
+
+  names.same_look_same_key(typed, building.households[at].name)
+  if divide(building) returns statement {
+    prove statement.shares.size == building.households.size
+    prove every i, share in statement.shares { share.usage.position == i }
+    prove every i, share in statement.shares { share.name == building.households[i].name }
+    prove every i in 0..at { names.key(statement.shares[i].name) != names.key(typed) }
+  }
 }
 
 // Invisible characters never change which share a name finds, or whether it finds one.
