@@ -351,3 +351,10 @@ test "a space inside a name, or a letter of another alphabet, makes it another's
   input = building_named(["1A", "1 A", "1\u{410}"])
   with_tool(() => { expect run_command("-", input: input) == printed(expected) })
 }
+
+test "a name that's only a direction mark is refused as a blank one is" with scenarios {
+  with_tool(() => {
+    expect run_command("-", input: building_named(["1A", "\u{200f}"]))
+      == refusal(`"households[1]": a household needs a name`)
+  })
+}
