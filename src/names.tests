@@ -1,7 +1,8 @@
 // Types names in many ways, and checks which are one household's, in the list and in a search.
+import json { Json }
 import random { Rng }
 import ./billing { divide }
-import ./building { Refusal }
+import ./building { Household, Refusal }
 import ./model { is_invisible, is_whitespace }
 import ./samples { tower, unread }
 
@@ -99,5 +100,38 @@ test "just the invisible characters are left out, and just whitespace counts as 
     c = Char.of(u32(code)) else continue
     expected = if is_invisible(c) { "12" } else if is_whitespace(c) { "1 2" } else { "nobody" }
     expect (code, statement.share_of("1{c}2")?.name else "nobody") == (code, expected)
+  }
+}
+
+// A Household can only be read from JSON as a part of something else.
+data Entry { household: Household }
+
+Entry is Json
+
+fn is_accepted(name: Text) -> Bool {
+  household = "\{\"name\": {json.encode(name)}, \"floor\": 1, \"residents\": 1}"
+  _ = json.decode_strict<Entry>("\{\"household\": {household}}") catch e {
+    expect "{e}".ends_with("a household needs a name")
+    return false
+  }
+
+  true
+}
+
+test "a name of only whitespace and invisible characters is refused, and one letter is enough" (
+  seed: u64,
+) {
+  var rng = random.new(seed)
+  nothing = type_out([], edit rng)
+  expect not is_accepted(nothing)
+  expect is_accepted(nothing + type_out([[rng.below(letters.size)]], edit rng))
+}
+
+test "any one character is a name, unless it's invisible or whitespace" {
+  set_time_limit(120s)
+
+  for code in 0..=0x10ffff {
+    c = Char.of(u32(code)) else continue
+    expect (code, is_accepted("{c}")) == (code, not is_invisible(c) and not is_whitespace(c))
   }
 }
