@@ -76,7 +76,7 @@ pub data Household {
   closing: Liters? = none,
   vacant: List<Period> = [],
   history: History? = none,
-} where not name.is_blank(), "a household needs a name"
+} where not names.is_blank(name), "a household needs a name"
 
 // What a household used in some earlier time when its meter was read.
 pub data History { liters: Liters, person_days: Int }

@@ -13,6 +13,11 @@ pub fn key(name: Str) -> Text {
   unicode.name_key(unicode.words(visible).join(" "))
 }
 
+// Nothing would be left of the name to compare. `Str.is_blank` misses most invisible characters.
+pub fn is_blank(name: Str) -> Bool {
+  name.chars.all(c => c.is_space() or unicode.is_default_ignorable(c))
+}
+
 // The names are the same but for invisible characters, however many and wherever they stand.
 pub spec fn look_the_same(a: Str, b: Str) -> Bool {
   a.char_list().filter(c => not unicode.is_default_ignorable(c))
