@@ -240,6 +240,8 @@ fn layer_tops(base: Liters, volumes: [Liters]) -> List<Liters> {
   var tops = List<Liters>(), used = base
   for rank, volume in volumes {
     invariant tops.size == rank and used == base + volumes[..rank].sum()
+
+    // This is what the loop is for: each top so far is the one that the spec gives.
     invariant every i, top in tops { top == volume_at(base, volumes, i) }
     invariant if rank > 0 {
       tops[rank - 1] == used + volumes[rank - 1] * (volumes.size - rank)
