@@ -4,6 +4,7 @@ import ../src/apportion
 import ../src/billing
 import ../src/building { Building, Refusal }
 import ../src/metering
+import ../src/names
 import ../src/pumping
 import ../src/report
 import ../src/serial
@@ -30,6 +31,9 @@ fn main() {
   Console.print("Leaks: {serial.leak_charges(tariff, base, water.leaked_liters, volumes)}")
   Console.print("Pumping: {pumping.charges(building.pumps, water.usages)}")
   Console.print("100 coins by residents: {apportion.split(100, [1, 2])}")
+
+  pasted = "\u{200f}Flat\u{a0} 1"
+  Console.print("Compared as: {names.key(pasted)}, and blank: {names.is_blank(pasted)}")
 
   statement = billing.divide(building)
   share = statement.share_of("bo") else panic("Bo lives here")

@@ -26,6 +26,7 @@ Water: [200, 1300]
 Leaks: [50, 450]
 Pumping: [0, 70]
 100 coins by residents: [33, 67]
+Compared as: flat 1, and blank: false
 Used 9,000 liters, by estimate (standard)
 Refused: the building's own meters add up to 2000 liters, but the main meter has only 1000
 END
