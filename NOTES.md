@@ -1,8 +1,7 @@
 # Notes
 
 ## Open questions
-- **Should an estimate be settled once the meter is read?** Today it isn't, so the neighbors never get back what they paid for an unread household's extra water. In the example tower, if 3A takes 20,000 liters beyond its estimate, the bill rises by 122.00, and the others pay 96.30 of that as Leaks. Settling would need a new input, such as an amount carried over from the last bill.
-- **Should names that look the same count as the same?** Today an invisible character, such as a pasted zero-width space, makes a name different. So an apartment that's listed once with it and once without is billed twice, and `--for` needs the character too. Ignoring such characters would refuse the first and find the second.
+None.
 
 ## Rules that must always hold
 1. Our shares add up to the building's bill, to the smallest coin.
@@ -14,6 +13,7 @@
 7. When a heavier user takes more through a meter that was read, neither my consumption charge nor my leak charge changes.
 8. The leak charges come to exactly what the leak added to the bill, and no item is negative.
 9. A building is only refused for a mistake that it really has.
+10. Adding an invisible character to a name never makes it a different household, in the list or in `--for`.
 
 ## Other rules
 - Layers are per household, so a "heavier user" is one that used more liters. Sizes count only toward estimates and common use.
@@ -25,9 +25,10 @@
 - An estimate from a history is rounded to the nearest liter, with half a liter going up.
 - An estimate never depends on what the neighbors used, apart from this: estimates (including one for common use) that come to more than the meters leave unexplained are all cut in proportion, and the few liters lost to rounding count as a leak.
 - What an unread household uses beyond its estimate can't be told from a leak, and is shared as one. Rule 4 counts it as a leak too.
-- Nothing is carried between bills, so an estimate is never settled. Leave out an opening reading that wasn't taken, and the household is estimated again. One that's worked out from the last estimate brings in water that the main meter didn't count in this period, which can hide a leak, invent one or get the bill refused.
+- Leave out an opening reading that wasn't taken, and the household is estimated again. One that's worked out from the last estimate brings in water that the main meter didn't count in this period, which can hide a leak, invent one or get the bill refused.
 - A vacant apartment pays for leaks, the standing charge and whatever its own meter shows.
 - Common use is split equally if nobody was at home at all, and so is a pump whose floors used no water.
 - Case is ignored by Unicode's default rules, so Weiß and Weiss are one name, and the Turkish IŞIK and Işık are two.
-- In the table and on a slip, a name's invisible direction marks are left out, and a control character shows as U+FFFD.
-- These are refused: a tariff whose price falls, a meter that ran backward, private meters that add up to more than the main one (common use's included), a pump that serves nobody, two names that differ only in case or outer spaces, an unknown JSON field, and a bill or an estimate beyond 2^63 - 1.
+- Joiners and variation selectors count as invisible, even where they change the shape of a letter or an emoji. A zero-width space isn't a space, so "1A" with one in the middle is 1A, and not "1 A".
+- In the table and on a slip, a name's invisible direction marks are left out, and a control character or a direction override, embedding or isolate shows as U+FFFD.
+- These are refused: a tariff whose price falls, a meter that ran backward, private meters that add up to more than the main one (common use's included), a pump that serves nobody, a blank name, a name that's listed twice, an unknown JSON field, and a bill or an estimate beyond 2^63 - 1.

@@ -32,6 +32,8 @@ Divides a tower's rising-rate water bill by serial cost sharing. The lightest us
 | `pumps` | Optional. Each has a `lowest_floor`, a `highest_floor` and a `cost` for the period. |
 | `standard_daily_liters` | A person's daily use, for estimates with no history. It's 150 if left out. |
 
+Names are compared in one way, in the list, in `--for` and in the library. Invisible characters, which are Unicode's default ignorable code points, are left out wherever they stand. In what remains, spaces at either end are ignored, and any run of whitespace counts as one ordinary space. Case, and how an accent was typed, are ignored too. A name that's listed twice is refused, and so is one that has nothing left. JSON gives each name just as it was entered.
+
 A household that lacks either reading is estimated from its person-days, which are its residents times the days that it wasn't vacant. The rate is from its own history, or else the standard. Water that's still unexplained is a leak.
 
 | Item | Is divided |
@@ -47,6 +49,9 @@ A household that lacks either reading is estimated from its person-days, which a
 ## Limits
 - Estimates that don't fit in the main meter's water are cut. While they're being cut, more water on the main meter raises them all, and nothing shows who took it. So an unread neighbor who takes more can then raise the others' Water.
 - What an unread household takes beyond its estimate counts as a leak. It leaves the neighbors' Water alone, but raises their Leaks, and so their totals.
+- Each bill stands alone, so an estimate is never settled, even once the meter is read. The neighbors don't get back what they paid for an unread household's extra water.
+- Any other difference between two names still counts. "1A" and "1 A" are two households, and so are names with look-alike letters from different alphabets, such as a Latin A and a Cyrillic one.
+- A control character in a name, such as a tab, prints as U+FFFD, and so does a direction override, embedding or isolate. Such a name can't be copied from the table into `--for` as it is. Type a space for a tab, and leave the direction characters out.
 
 ## The library
 `billing.divide` takes a `Building`, and returns a `Statement` or fails with a `Refusal`. It does no input or output. [examples/library.stet](examples/library.stet) is a whole program that calls it:
@@ -56,7 +61,7 @@ statement = billing.divide(building)
 for share in statement.shares { Console.print("{share.name} pays {share.total} cents") }
 ```
 
-The parts can be used alone too, such as `serial.charges` and `serial.leak_charges` for the layers, and `metering.balance` for the estimates. [examples/parts.stet](examples/parts.stet) calls each one.
+The parts can be used alone too, such as `serial.charges` and `serial.leak_charges` for the layers, and `metering.balance` for the estimates. [examples/parts.stet](examples/parts.stet) calls each one. `names.key` gives what's compared of a name, and `names.is_blank` says whether a `Household` would refuse it.
 
 To use the library in another Stet project, run this there, with the path of this project's src folder:
 
@@ -65,13 +70,15 @@ To use the library in another Stet project, run this there, with the path of thi
 Then write `import water/billing`, and for the other modules, `import water/billing/building` and so on.
 
 ## What's proved
-The proofs start at a `Building`, and stop at the `Statement` that `billing.divide` returns for it.
+The proofs start at a `Building`, and stop at the `Statement` that `billing.divide` returns for it, or the share that `share_of` finds there.
 
 For every building:
 - `divide` ends, and never panics, so nothing overflows and no item is negative. Running out of memory isn't covered.
-- It's refused just if it has a repeated name, a pump that serves nobody, a meter that ran backward, meters that exceed the main one, or a bill or an estimate beyond 2^63 - 1. The mistake that a refusal names is really there. Names are compared by the standard library's `unicode.name_key`, and that this ignores case and outer spaces is only tested.
+- It's refused just if it has a repeated name, a pump that serves nobody, a meter that ran backward, meters that exceed the main one, or a bill or an estimate beyond 2^63 - 1. The mistake that a refusal names is really there. A repeated name is one with the same `names.key` as an earlier one.
+- It's refused if two of its names differ only in invisible characters.
 
 For every building whose bill is divided:
+- `share_of` finds a household's own share by its name, whatever invisible characters are added or left out. Nor do they change what any other name finds.
 - The shares add up to the bill, to the coin. The bill is the tariff's cost of the main meter's water, plus the standing charge and the pumps. Each share is the sum of its items.
 - Of two households on the same floor with the same person-days, the one that used less doesn't pay more in total.
 - Leaks, over all households, is the cost of the main meter's liters, less the cost of those liters without the leak.
@@ -88,13 +95,14 @@ For any two bills that are both divided, and differ in just one of these ways:
 - If pumps that don't serve a household's floor are added, removed or repriced, its whole share stays exactly the same.
 
 ## What's checked at run time
-- The rules of the input's types, such as that prices never fall and that no amount is negative, are checked whenever such a value is read or built.
+- The rules of the input's types, such as that prices never fall, that no amount is negative and that no name is blank, are checked whenever such a value is read or built.
 - The parts that can be used alone, such as `serial.charges`, check their `require` lines on every call, and panic if one is broken.
 
 ## What's only tested
 - That a household's Water is within rounding of the exact serial share, and its Leaks within rounding of the two parts in the table.
 - That using less never costs more between floors too, if the same pumps serve both.
-- Reading the JSON, finding a household by its name, the exit codes, and all that the command prints. The table and the slips of drawn buildings are read back and compared with their statements.
+- That whitespace, case and how an accent was typed are ignored in a name, and that other differences count. Which characters are invisible or whitespace, and so which names are blank, is tested for every code point.
+- Reading the JSON and the options, the exit codes, and all that the command prints. The table and the slips of drawn buildings are read back and compared with their statements.
 - That another project can add the library, and that both programs in examples/ print the right answers there.
 - The size of a real run. A script runs the command on 100,000 households, which takes about a second.
 
