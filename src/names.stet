@@ -8,7 +8,7 @@ import unicode
 // spaces at either end, what kind of whitespace is between words and how much, case, and how an
 // accent was typed.
 pub fn key(name: Str) -> Text {
-  // This comes first, since one can stand inside a run of spaces, or before a letter's accent.
+  // Invisible characters go first, since one can split a run of spaces, or a letter and its accent.
   visible = Text.from_chars(name.char_list().filter(c => not unicode.is_default_ignorable(c)))
   unicode.name_key(unicode.words(visible).join(" "))
 }
