@@ -1,7 +1,7 @@
 # Notes
 
 ## Open questions
-None.
+1. Should rule 2 hold over a whole stretch too? It's taken to be about one bill's Total and the liters on that bill, since the ticket fixes how stretches are spread. But say that two like households' meters count 6,000 and 7,000 liters over the same periods, whose room is 10,000. The first is billed for 6,000 and the second for 4,000, so the one that used less pays more. Those meters can't both be right, so such a list could be refused instead.
 
 ## Rules that must always hold
 1. Our shares add up to the building's bill, to the smallest coin.
@@ -13,7 +13,12 @@ None.
 7. When a heavier user takes more through a meter that was read, neither my consumption charge nor my leak charge changes.
 8. The leak charges come to exactly what the leak added to the bill, and no item is negative.
 9. A building is only refused for a mistake that it really has.
-10. Adding an invisible character to a name never makes it a different household, in the list or in `--for`.
+10. Adding an invisible character to a name never makes it a different household, in the list, in `--for` or from bill to bill.
+11. Settled adds up to zero, so Due adds up to this bill, to the coin.
+12. Nothing is settled twice or missed: my Dues so far add up to my shares of those bills as they're now divided.
+13. If no stretch ends in a bill, everybody's Settled is zero.
+
+With `--settle`, rules 1 to 8 are about each bill as it's divided, with spread liters counted as read, and not about Settled or Due.
 
 ## Other rules
 - Layers are per household, so a "heavier user" is one that used more liters. Sizes count only toward estimates and common use.
@@ -25,10 +30,15 @@ None.
 - An estimate from a history is rounded to the nearest liter, with half a liter going up.
 - An estimate never depends on what the neighbors used, apart from this: estimates (including one for common use) that come to more than the meters leave unexplained are all cut in proportion, and the few liters lost to rounding count as a leak.
 - What an unread household uses beyond its estimate can't be told from a leak, and is shared as one. Rule 4 counts it as a leak too.
-- Leave out an opening reading that wasn't taken, and the household is estimated again. One that's worked out from the last estimate brings in water that the main meter didn't count in this period, which can hide a leak, invent one or get the bill refused.
+- Leave out an opening reading that wasn't taken. The household is then estimated again, unless `--settle` finds that a stretch has ended. An opening that's worked out from the last estimate brings in water that the main meter didn't count in this period, which can hide a leak, invent one or get the bill refused.
 - A vacant apartment pays for leaks, the standing charge and whatever its own meter shows.
 - Common use is split equally if nobody was at home at all, and so is a pump whose floors used no water.
 - Case is ignored by Unicode's default rules, so Weiß and Weiss are one name, and the Turkish IŞIK and Işık are two.
 - Joiners and variation selectors count as invisible, even where they change the shape of a letter or an emoji. A zero-width space isn't a space, so "1A" with one in the middle is 1A, and not "1 A".
 - In the table and on a slip, a name's invisible direction marks are left out, and a control character or a direction override, embedding or isolate shows as U+FFFD.
 - These are refused: a tariff whose price falls, a meter that ran backward, private meters that add up to more than the main one (common use's included), a pump that serves nobody, a blank name, a name that's listed twice, an unknown JSON field, and a bill or an estimate beyond 2^63 - 1.
+- A history that's entered counts for its own bill only. One that's carried outlasts a new meter, and never comes from spread liters.
+- A closing with no known opening before it settles nothing, but is the next bill's opening.
+- An estimate for common use takes no room, so spread liters can cut it.
+- A list is refused for the first bill that has a mistake, or that would have been refused when it was the last. A mistake in the JSON or in a field's own rules comes before those.
+- The sums that can be too large to count are a bill's unbilled liters and a household's Settled or Due, if they don't fit in a signed 64-bit number.
