@@ -51,3 +51,15 @@ pub fn metered(name: Str, liters: Liters, residents: u32 = 1, floor: Int = 1) ->
 pub fn tower(main_liters: Liters, take households: List<Household>) -> Building {
   Building { period: june(1, 30), tariff: three_tiers(), main_liters, households }
 }
+
+// A household of one, with just the readings that were taken.
+pub fn read_at(name: Str, opening: Liters? = none, closing: Liters? = none) -> Household {
+  Household { ..unread(name), opening, closing }
+}
+
+// The bill at `at` in a list of ten-day bills, which starts on June 1.
+pub fn nth_bill(at: Int, main_liters: Liters, take households: List<Household>) -> Building {
+  first = time.Date { year: 2026, month: 6, day: 1 }.plus_days(10 * at) else panic("it's near")
+  last = first.plus_days(9) else panic("it's near")
+  Building { ..tower(main_liters, households), period: Period { first, last } }
+}

@@ -1,0 +1,60 @@
+// Carries readings and histories from bill to bill, and finds the stretches that end.
+
+import ./building { Building, History, Household, Refusal }
+import ./names
+import ./period { Period }
+import ./units { Liters }
+
+// A bill's place in the list, and a household's place in that bill.
+pub data Place { bill: Size, position: Size }
+
+// Two or more periods, oldest first, with a reading at each end and none between.
+pub data Stretch { name: Text, liters: Liters, places: List<Place> }
+
+// What the bills so far say of one household's meter.
+type Meter {
+  reading: Liters? = none,  // The latest one.
+  since: List<Place> = [],  // The periods after that reading.
+  history: History? = none,
+}
+
+pub type Meters { by_key: Map<Text, Meter> }
+
+pub fn Meters.new() -> Meters { Meters { by_key: Map() } }
+
+// Fills in the openings and histories that the bill at `at` leaves out, and returns the stretches
+// that end in it, in its order. No name may be listed twice.
+pub fn Meters.carry(edit self, edit bill: Building, at: Size) -> List<Stretch> fails Refusal {
+  var ended = List<Stretch>()
+  for position, edit household in bill.households {
+    edit meter = @by_key.get_or_insert(names.key(household.name), Meter {})
+    place = Place { bill: at, position }
+    if meter.carry(edit household, place, bill.period) is some(stretch) { ended.push(stretch) }
+  }
+
+  ended
+}
+
+fn Meter.carry(edit self, edit household: Household, place: Place, period: Period) -> Stretch? {
+  if household.opening is some(entered) { _ = @start_from(entered) }
+  if @since.is_empty() { household.opening = @reading }
+  if household.history is none { household.history = @history }
+  @since.push(place)
+
+  closing = try household.closing
+  known_opening = @reading
+  places = @start_from(closing)
+  opening = try known_opening
+  liters = Liters.of(closing - opening) else fail Refusal.meter_ran_backward(household.name)
+  if places.size > 1 { return Stretch { name: household.name, liters, places } }
+
+  person_days = household.person_days(period)
+  if person_days > 0 { @history = History { liters, person_days } }
+  none
+}
+
+// Returns the periods since the reading before this one.
+fn Meter.start_from(edit self, reading: Liters) -> List<Place> {
+  @reading = reading
+  replace(edit @since, [])
+}
