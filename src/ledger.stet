@@ -1,0 +1,138 @@
+// One building's bills so far, as they now stand.
+
+pub module
+
+import ./billing
+import ./building { Building, Refusal }
+import ./carrying { Meters, Stretch }
+import ./metering
+import ./names
+import ./spreading { Span }
+import ./units { Liters }
+
+pub type Ledger {
+  // Oldest first, with readings carried. Spread liters stand as a meter that was read from 0.
+  pub readonly bills: List<Building> = [],
+
+  // The households whose stretches ended in the last bill, and the liters that didn't fit.
+  pub readonly spread_positions: List<Size> = [],
+  pub readonly unbilled_liters: Liters = 0,
+
+  rooms: List<Room> = [],  // One for each bill.
+  meters: Meters = Meters.new(),
+}
+
+data Room { before_spreading: Liters, left: Liters }
+
+// Why a bill can't follow the earlier ones.
+pub type Mistake =
+  | in_building(Refusal)
+  | period_out_of_step
+  | household_added(name: Text)
+  | household_missing(name: Text)
+  | stretch_exceeds_room(household: Text, liters: Liters, room: Liters)
+  | sum_too_large
+
+pub Mistake is Shown {
+  fn text(self) -> Text {
+    match self {
+      :in_building(refusal) => refusal.text()
+      :period_out_of_step => "its period doesn't start the day after the previous one ends"
+      :household_added(name) => "{name} isn't in the previous bill"
+      :household_missing(name) => "{name} is in the previous bill, but not in this one"
+      :stretch_exceeds_room(name, liters, room) =>
+        "{name}'s meter counted {liters} liters since it was last read, "
+          + "but those periods have room for only {room}"
+      :sum_too_large => "a sum is too large to count"
+    }
+  }
+}
+
+pub fn Ledger.new() -> Ledger { Ledger {} }
+
+// Adds the next bill, and spreads the stretches that end in it.
+pub fn Ledger.with_bill(take self, entered: Building) -> Ledger fails Mistake {
+  if entered.repeated_name() is some(name) { fail Mistake.in_building(:repeated_name(name)) }
+  if @bills.last() is some(previous) { check_follows(entered, previous) }
+
+  at = @bills.size
+  var bill = copy entered
+  ended = @meters.carry(edit bill, at) catch refusal { fail Mistake.in_building(refusal) }
+  room = room_in(bill)
+  @bills.push(bill)
+  @rooms.push(Room { before_spreading: room, left: room })
+
+  // The sort is stable, so stretches with the same liters stay in the bill's order.
+  var unbilled: i128 = 0
+  for stretch in ended.sorted_by(stretch => stretch.liters) {
+    unbilled += spread(stretch, edit @bills, edit @rooms)
+  }
+
+  // This comes after the spreading, since an estimate that it replaces can't be a mistake.
+  _ = billing.divide(@bills[at]) catch refusal { fail Mistake.in_building(refusal) }
+
+  @spread_positions = ended.map(stretch => stretch.places[stretch.places.size - 1].position)
+  @unbilled_liters = Liters.of(unbilled) else fail Mistake.sum_too_large
+  self
+}
+
+fn check_follows(bill: Building, previous: Building) {
+  if bill.period.first.day_number() != previous.period.last.day_number() + 1 {
+    fail Mistake.period_out_of_step
+  }
+
+  if name_only_in(bill, previous) is some(name) { fail Mistake.household_added(name) }
+  if name_only_in(previous, bill) is some(name) { fail Mistake.household_missing(name) }
+}
+
+// Returns the name of a household that `bill` lists and `other` doesn't.
+fn name_only_in(bill: Building, other: Building) -> Text? {
+  keys = Set.of(other.households.map(household => names.key(household.name)))
+  bill.households.first_where(household => not keys.has(names.key(household.name)))?.name
+}
+
+// The main meter's liters, less the meters that were read.
+fn room_in(bill: Building) -> Liters fails Mistake {
+  claim if succeeds { result == metering.unexplained(bill) }
+
+  metered = bill.households.sum(household => {
+    if household.opening is some(opening) and household.closing is some(closing) {
+      i128(closing) - opening
+    } else {
+      0
+    }
+  }) + if bill.common is :metered(liters) { liters } else { 0 }
+
+  if metered > bill.main_liters {
+    fail Mistake.in_building(:meters_exceed_main(metered, bill.main_liters))
+  }
+
+  bill.main_liters - Int(metered)
+}
+
+// Puts the meter's liters in place of the stretch's estimates, and returns those that don't fit.
+fn spread(stretch: Stretch, edit bills: List<Building>, edit rooms: List<Room>) -> Liters {
+  room = stretch.places.sum(place => i128(rooms[place.bill].before_spreading))
+  if stretch.liters > room {
+    fail Mistake.stretch_exceeds_room(stretch.name, stretch.liters, Liters(room))
+  }
+
+  spans = stretch.places.map(place => {
+    period = bills[place.bill].period
+    Span {
+      person_days: bills[place.bill].households[place.position].person_days(period),
+      days: period.occupied_days([]),
+      room: rooms[place.bill].left,
+    }
+  })
+
+  parts = spreading.spread(stretch.liters, spans)
+  for at, place in stretch.places {
+    rooms[place.bill].left -= parts[at]
+    edit household = bills[place.bill].households[place.position]
+    household.opening = 0
+    household.closing = parts[at]
+  }
+
+  stretch.liters - parts.sum()
+}
