@@ -22,14 +22,24 @@ pub data Charges {
   pumping: Coins,      // By liters, among the floors that each pump serves.
 }
 
-pub data Share { name: Text, usage: Usage, charges: Charges, total: Coins }
+pub data Share {
+  name: Text,
+  usage: Usage,
+  charges: Charges,
+  total: Coins,
+
+  // Only `settling.settle` gives these. Either may be negative.
+  settled: Int? = none,  // How much the household's shares of the earlier bills have changed.
+  due: Int? = none,      // The total, plus that.
+}
 
 pub data Statement {
   bill: Coins,
   common_liters: Liters,
   leaked_liters: Liters,
   estimates_were_cut: Bool,
-  shares: List<Share>,  // In the order of the building's households.
+  unbilled_liters: Liters? = none,  // Only `settling.settle` gives this.
+  shares: List<Share>,              // In the order of the building's households.
 }
 
 pub Share is Json
@@ -96,9 +106,7 @@ pub fn divide(building: Building) -> Statement fails Refusal {
     fail Refusal.pump_serves_nobody(at)
   }
 
-  bill = building.tariff.cost(building.main_liters)
-    + building.tariff.standing_charge
-    + building.pumps.sum(pump => i128(pump.cost))
+  bill = amount_of(building)
   if bill > Int.max_value() { fail Refusal.bill_too_large }
 
   water = metering.balance(building)
@@ -117,6 +125,13 @@ pub fn divide(building: Building) -> Statement fails Refusal {
     estimates_were_cut: water.estimates_were_cut,
     shares: in_order,
   }
+}
+
+// What the whole building has to pay, which may be too large for `divide`.
+pub fn amount_of(building: Building) -> i128 {
+  building.tariff.cost(building.main_liters)
+    + building.tariff.standing_charge
+    + building.pumps.sum(pump => i128(pump.cost))
 }
 
 pub spec fn has_no_mistake(building: Building) -> Bool {
@@ -148,13 +163,15 @@ pub spec fn bill_of(building: Building) -> Int {
     + building.pumps.sum(pump => pump.cost)
 }
 
-// A share has its own household's name, is the sum of its items, and has no pumping on a floor that
-// no pump serves.
+// A share has its own household's name, settles nothing, is the sum of its items, and has no
+// pumping on a floor that no pump serves.
 pub spec fn is_sound(share: Share, building: Building) -> Bool {
   items = share.charges
   floor = share.usage.floor
   share.usage.position < building.households.size
     and share.name == building.households[share.usage.position].name
+    and share.settled is none
+    and share.due is none
     and share.total
       == items.consumption + items.common + items.leak + items.standing + items.pumping
     and (items.pumping == 0

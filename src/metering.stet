@@ -6,8 +6,8 @@ import ./building { Building, CommonUse, Household, PersonDays, Refusal }
 import ./period { days_at_home }
 import ./units { Liters }
 
-// Where a number of liters came from.
-pub type Source = meter | history | standard
+// Where a number of liters came from. Only `settling.settle` gives `spread`.
+pub type Source = meter | history | standard | spread
 
 // One household's water. `position` is its place in the building's list.
 pub data Usage {

@@ -29,6 +29,7 @@ table describe(source: Source) -> Str {
   :meter    => "meter"
   :history  => "estimate (history)"
   :standard => "estimate (standard)"
+  :spread   => "meter (spread)"
 }
 
 // A row for each household, and one for the totals. Money has `places` digits after the point.
