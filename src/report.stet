@@ -59,6 +59,9 @@ pub fn overview(statement: Statement, places: Places) -> Text {
     )
   )
 
+  add_column(edit rows, "Settled", shares.filter_map(share => share.settled), places)
+  add_column(edit rows, "Due", shares.filter_map(share => share.due), places)
+
   alignments = List.filled_by(rows[0].size, at => if at < 2 { unicode.Align.left } else { :right })
   "{unicode.format_table(rows, alignments)}\n{remarks(statement)}"
 }
@@ -71,6 +74,8 @@ pub fn slip(statement: Statement, share: Share, places: Places) -> Text {
   }
 
   rows.push(["Total", money(share.total, places)])
+  if share.settled is some(coins) { rows.push(["Settled", money(coins, places)]) }
+  if share.due is some(coins) { rows.push(["Due", money(coins, places)]) }
 
   usage = share.usage
   person_days = usage.person_days.with_noun("person-day", "person-days")
@@ -90,13 +95,27 @@ fn row(name: Str, reading: Str, liters: Str, items: [Text], total: Str) -> List<
   cells
 }
 
+// Adds a heading, each household's amount and their sum, unless no household has one.
+fn add_column(edit rows: List<List<Text>>, heading: Str, amounts: [Int], places: Places) {
+  require amounts.is_empty() or amounts.size == rows.size - 2
+
+  if amounts.is_empty() { return }
+  rows[0].push(heading)
+  for at, coins in amounts { rows[at + 1].push(money(coins, places)) }
+  rows[amounts.size + 1].push(money(amounts.sum(coins => i128(coins)), places))
+}
+
 fn remarks(statement: Statement) -> Text {
   var text = "Common use was {volume(statement.common_liters)}, "
   text += "and leaks took {volume(statement.leaked_liters)}.\n"
   if statement.estimates_were_cut { text += "The estimates were cut to fit the main meter.\n" }
+  if statement.unbilled_liters is some(liters) and liters > 0 {
+    text += "Settling left {volume(liters)} unbilled.\n"
+  }
+
   text
 }
 
 fn volume(liters: Int) -> Text { liters.with_noun("liter", "liters") }
 
-fn money(coins: Int, places: Places) -> Text { decimal.text(coins, places).with_commas() }
+fn money(coins: i128, places: Places) -> Text { decimal.text(coins, places).with_commas() }

@@ -1,6 +1,7 @@
 // Reads the numbers back from what's printed, since the proofs stop at the Statement.
 import ./draws { sound_building }
-import ./samples { metered, tower }
+import ./samples { metered, nth_bill, read_at, tower }
+import ./settling
 
 // The last `count` words of a line, as coins. Each has to have `places` digits after its
 // point.
@@ -67,4 +68,54 @@ test "a name can't add a line to the table or a slip, or send the terminal an es
   statement = statement_for("1{control}A")
   expect overview(statement, 2).lines()[1].starts_with("1\u{fffd}A  ")
   expect slip(statement, statement.shares[0], 2).lines()[0] == "1\u{fffd}A, floor 1, 30 person-days"
+}
+
+test "a settled statement's table and slip end with what's settled, due and unbilled" {
+  // The two meters count 1,501 liters, and the main one only 1,500.
+  statement = settling.settle([
+    nth_bill(0, 1000, [read_at("A", 0), read_at("B", 0)]),
+    nth_bill(1, 500, [read_at("A", closing: 200), read_at("B", closing: 1301)]),
+  ])
+
+  table_text = """
+    Household  Reading         Liters  Water  Common  Leaks  Standing  Pumping  Total  Settled    Due
+    A          meter (spread)     100   0.10    0.00   0.00      0.00     0.00   0.10    -0.40  -0.30
+    B          meter (spread)     400   0.40    0.00   0.00      0.00     0.00   0.40     0.40   0.80
+    All                           500   0.50    0.00   0.00      0.00     0.00   0.50     0.00   0.50
+
+    Common use was 0 liters, and leaks took 0 liters.
+    Settling left 1 liter unbilled.
+    """
+
+  slip_text = """
+    A, floor 1, 10 person-days
+    Used 100 liters, by meter (spread)
+
+    Water      10
+    Common      0
+    Leaks       0
+    Standing    0
+    Pumping     0
+    Total      10
+    Settled   -40
+    Due       -30
+
+    The building's bill was 50.
+    Common use was 0 liters, and leaks took 0 liters.
+    Settling left 1 liter unbilled.
+    """
+
+  expect overview(statement, 2) == "{table_text}\n"
+  expect slip(statement, statement.shares[0], 0) == "{slip_text}\n"
+}
+
+test "a Settled column adds up to zero even if its first rows add up to more than an Int" {
+  most = Int.max_value()
+  var statement = statement_for("A")
+  share = statement.shares[0]
+  statement.shares =
+    [most, most, -most, -most].map(coins => Share { ..share, settled: coins, due: coins })
+  lines = overview(statement, 2).lines()
+  expect lines[3].ends_with("  -92,233,720,368,547,758.07")
+  expect numbers_in(lines[5], 2, 2) == [0, 0]
 }
