@@ -7,11 +7,13 @@ import system
 import ./billing
 import ./building { Building }
 import ./report
+import ./settling
 
 // Divides a building's water bill among its households.
 data Options {
   file: cli.FileOrDash,  // the building, as JSON, or - for standard input
   household: Text?,      // print only this household's share
+  settle: Bool,          // read a list of bills, oldest first, and settle estimates in the last
   json: Bool,            // print JSON, with money in the smallest coin
   places: Places = 2,    // how many decimal places the currency has
 }
@@ -23,14 +25,31 @@ fn report_error(exit_code: u8, message: Str) -> u8 {
   io.report(exit_code, "one-meter: {system.unquoted_line(message)}")
 }
 
+// Names the bill in place of its index, so that "[1].tariff" becomes bill 2's "tariff".
+fn describe_in_list(error: json.Error) -> Text {
+  (index, some(rest)) = error.logged_path().cut(']') else return "{error}"
+  at = index.trim_prefix("[").to_int() else panic("a path into a list starts with an index")
+  field = if rest.is_empty() { "" } else { "\"{rest.trim_prefix(".")}\": " }
+  "bill {at + 1}: {field}{error.reason}"
+}
+
 fn main() -> u8 {
   options = cli.read<Options>("one-meter") catch e { return cli.report(e) }
   input = io.reader_or_stdin(options.file.path()).read_all() catch e {
     return report_error(2, "{e}")
   }
 
-  building = json.decode_strict<Building>(input) catch e { return report_error(1, "{e}") }
-  statement = billing.divide(building) catch e { return report_error(1, "{e}") }
+  statement = if options.settle {
+    bills = json.decode_strict<List<Building>>(input) catch e {
+      return report_error(1, describe_in_list(e))
+    }
+
+    settling.settle(bills) catch e { return report_error(1, "{e}") }
+  } else {
+    building = json.decode_strict<Building>(input) catch e { return report_error(1, "{e}") }
+    billing.divide(building) catch e { return report_error(1, "{e}") }
+  }
+
   output = if options.household is some(name) {
     share = statement.share_of(name) else return report_error(1, "no household is named {name}")
     if options.json {

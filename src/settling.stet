@@ -31,7 +31,7 @@ pub fn settle(bills: [Building]) -> Statement fails Refusal {
     // Settled or Due can be too large to count until the bills so far are.
     billed += billing.amount_of(bill)
     if billed > Int.max_value() {
-      _ = settle_next(ledger, bill) catch mistake { fail Refusal.in_bill(at, mistake) }
+      _ = settle_next(copy ledger, bill) catch mistake { fail Refusal.in_bill(at, mistake) }
     }
 
     ledger = ledger.with_bill(bill) catch mistake { fail Refusal.in_bill(at, mistake) }
