@@ -75,3 +75,50 @@ fn tariff(edit rng: Rng, scale: Int) -> Tariff {
 
   Tariff { tiers, standing_charge: rng.below(scale * 3) }
 }
+
+// Returns up to eight bills in a row, whose households come in any order. Many readings are
+// missing, and now and then a meter is replaced, runs backward or counts more than the main one.
+pub fn run_of_bills(seed: u64) -> List<Building> {
+  var rng = random.new(seed)
+  scale = [3, 40, 20_000, 1_000_000_000_000][rng.below(4)]
+  var dials = List.filled(1 + rng.below(5), scale), bills = List<Building>()
+  var first = time.Date { year: 2028, month: 2, day: 1 }
+  for at in 0..=rng.below(8) {
+    var households = List<Household>(), main_liters = 0
+    for number, edit dial in dials {
+      name = ["flat {number}", " FLAT\u{200b} {number}"][rng.below(2)]
+      var drawn = Household { ..household(edit rng, name, scale), opening: none, closing: none }
+      if (at == 0) == (rng.below(8) > 0) {
+        dial = scale + rng.below(scale)
+        drawn.opening = dial
+      }
+
+      used = rng.below(scale)
+      dial += used
+      if rng.below(2) == 0 {
+        drawn.closing = if rng.below(60) == 0 { scale } else { dial }
+      }
+
+      main_liters += if drawn.closing is none and rng.below(3) == 0 { 0 } else { used }
+      households.push(drawn)
+    }
+
+    rng.shuffle(edit households)
+    common = rng.below(scale)
+    floor = households[0].floor
+    last = first.plus_days(rng.below(12)) else panic("it's near")
+    bills.push(Building {
+      period: Period { first, last },
+      tariff: tariff(edit rng, scale),
+      main_liters: main_liters + common + rng.below(2) * rng.below(scale),
+      common: if rng.below(2) == 0 { CommonUse.metered(common) } else { :estimated(common) },
+      households,
+      pumps: [Pump { lowest_floor: floor, highest_floor: floor + 1, cost: rng.below(scale * 3) }],
+      standard_daily_liters: rng.below(scale / 10 + 2),
+    })
+
+    first = last.plus_days(1) else panic("it's near")
+  }
+
+  bills
+}

@@ -1,0 +1,203 @@
+// A slow, plain version of settling, written from the rules in README.md. It keeps nothing from
+// bill to bill, and like the model that it builds on, it calls none of the library's functions.
+import ./billing { Share, Statement }
+import ./building { Building, History, Household }
+import ./draws { run_of_bills }
+import ./model { compared_name }
+import ./settling { Refusal, settle }
+import ./units { Liters }
+
+fn position_in(bill: Building, name: Str) -> Int {
+  bill.households.find_where(household => compared_name(household.name) == compared_name(name))
+    else panic("it's in every bill")
+}
+
+fn entry(bill: Building, name: Str) -> Household { bill.households[position_in(bill, name)] }
+
+fn opening(bills: [Building], at: Int, name: Str) -> Int? {
+  entry(bills[at], name).opening else entry(try bills.get(at - 1), name).closing
+}
+
+fn liters_read(bills: [Building], at: Int, name: Str) -> Int? {
+  (try entry(bills[at], name).closing) - (try opening(bills, at, name))
+}
+
+fn person_days(bill: Building, name: Str) -> Int {
+  model.person_days(entry(bill, name), bill.period)
+}
+
+fn history(bills: [Building], at: Int, name: Str) -> History? {
+  if entry(bills[at], name).history is some(entered) { return entered }
+  for earlier in reverse 0..at {
+    present = person_days(bills[earlier], name)
+    if present > 0 and liters_read(bills, earlier, name) is some(liters) {
+      return History { liters, person_days: present }
+    }
+  }
+
+  none
+}
+
+fn carried(bills: [Building]) -> List<Building> {
+  List.filled_by(bills.size, at => Building {
+    ..bills[at],
+    households: bills[at].households.map(household => Household {
+      ..household,
+      opening: opening(bills, at, household.name).map(reading => Liters(reading)),
+      history: history(bills, at, household.name),
+    }),
+  })
+}
+
+data Stretch { name: Text, first: Int, last: Int, liters: Int, position: Int }
+
+fn stretches(bills: [Building]) -> List<Stretch> {
+  var found = List<Stretch>()
+  for last, bill in bills {
+    for position, household in bill.households {
+      closing = household.closing else continue
+      for first in reverse 0..=last {
+        start = opening(bills, first, household.name) else continue
+        if first < last {
+          found.push(Stretch {
+            name: household.name,
+            first,
+            last,
+            liters: closing - start,
+            position,
+          })
+        }
+
+        break
+      }
+    }
+  }
+
+  found.sorted_by(stretch => (stretch.last, stretch.liters, stretch.position))
+}
+
+fn room(bill: Building) -> Int { Int(bill.main_liters - model.all_metered(bill)) }
+
+// Says whether the last bill has a mistake that `run_of_bills` can draw, if no earlier one has.
+fn ends_in_mistake(bills: [Building]) -> Bool {
+  last = bills.size - 1
+  unspread = carried(bills)
+  bills[last].households.any(household => (liters_read(bills, last, household.name) else 0) < 0)
+    or room(unspread[last]) < 0
+    or stretches(bills).any(stretch => {
+      stretch.liters < 0 or stretch.liters > unspread[stretch.first..stretch.last + 1].sum(room)
+    })
+}
+
+// Every bill as it's now divided, and the liters that the last one's stretches left unbilled.
+fn divided(bills: [Building]) -> (List<Statement>, Int) {
+  var spread = carried(bills), unbilled = 0
+  for stretch in stretches(bills) {
+    periods = copy spread[stretch.first..stretch.last + 1]
+    var weights = periods.map(bill => person_days(bill, stretch.name))
+    if weights.sum() == 0 {
+      weights = periods.map(bill => Int(bill.period.first.through(bill.period.last).size))
+    }
+
+    var parts = List.filled_by(periods.size, at => {
+      min(stretch.liters * weights[at] / weights.sum(), room(periods[at]))
+    })
+
+    for at, bill in periods {
+      parts[at] = min(parts[at] + stretch.liters - parts.sum(), room(bill))
+    }
+
+    if stretch.last == bills.size - 1 { unbilled += stretch.liters - parts.sum() }
+    for at, bill in periods {
+      spread[stretch.first + at].households[position_in(bill, stretch.name)] = Household {
+        ..entry(bill, stretch.name),
+        opening: 0,
+        closing: parts[at],
+      }
+    }
+  }
+
+  (spread.map(bill => model.statement_of(bill)), unbilled)
+}
+
+fn shares_of(name: Str, statements: [Statement]) -> List<Share> {
+  statements.flat_map(statement => {
+    statement.shares.filter(share => compared_name(share.name) == compared_name(name))
+  })
+}
+
+fn total_of(name: Str, statements: [Statement]) -> Int {
+  shares_of(name, statements).sum(share => share.total)
+}
+
+fn statement_of(bills: [Building]) -> Statement {
+  last = bills.size - 1
+  (before, _) = divided(bills[..last])
+  (now, unbilled) = divided(bills)
+  var statement = Statement { ..now[last], unbilled_liters: unbilled }
+  for edit share in statement.shares {
+    settled = total_of(share.name, now[..last]) - total_of(share.name, before)
+    share.settled = settled
+    share.due = share.total + settled
+  }
+
+  for stretch in stretches(bills) {
+    if stretch.last == last { statement.shares[stretch.position].usage.source = :spread }
+  }
+
+  statement
+}
+
+// Sends the bills one month at a time, and returns the cases that came up.
+fn check_each_month(bills: [Building]) -> List<Str> {
+  var sent = List<Statement>(), cases = List<Str>()
+  for last in 0..bills.size {
+    so_far = bills[..last + 1]
+    if ends_in_mistake(so_far) {
+      expect settle(so_far) fails Refusal.in_bill(at, _) and at == last
+      expect settle(bills) fails Refusal.in_bill(at, _) and at == last
+      cases.push("a refusal")
+      break
+    }
+
+    statement = settle(so_far)
+    expect statement == statement_of(so_far)
+    sent.push(statement)
+
+    // Rules 11 to 13 of NOTES.md.
+    expect statement.shares.sum(share => share.due else 0) == statement.bill
+    (now, _) = divided(so_far)
+    for share in statement.shares {
+      expect shares_of(share.name, sent).sum(each => each.due else 0) == total_of(share.name, now)
+    }
+
+    ended = stretches(so_far).filter(stretch => stretch.last == last)
+    if ended.is_empty() { expect statement.shares.all(share => share.settled == 0) }
+
+    if statement.unbilled_liters != 0 { cases.push("unbilled liters") }
+    if statement.shares.any(share => (share.due else 0) < 0) { cases.push("a negative Due") }
+    if ended.size > 0 and statement.estimates_were_cut { cases.push("a cut estimate") }
+    if Set.of(ended.map(stretch => stretch.liters)).size < ended.size { cases.push("a tie") }
+    for stretch in ended {
+      periods = so_far[stretch.first..]
+      if periods.size > 3 { cases.push("a long stretch") }
+      if periods.all(bill => person_days(bill, stretch.name) == 0) { cases.push("nobody's home") }
+    }
+  }
+
+  cases
+}
+
+test "each month's statement or refusal is the plain model's" (seed: u64) {
+  _ = check_each_month(run_of_bills(seed))
+}
+
+test "so are those of 1,000 fixed lists, which reach each of the rarer cases" {
+  var seen = Map<Text, Int>()
+  for seed in 0..1000 {
+    for case in check_each_month(run_of_bills(u64(seed))) { seen.increment(case) }
+  }
+
+  expect seen.size == 7
+  expect seen.filter((_, times) => times < 10).size == 0
+}
