@@ -55,6 +55,29 @@ pub spec fn is_listed_twice(name: Str, building: Building) -> Bool {
   }
 }
 
+// The two differ at most in their households' readings and histories.
+pub spec fn is_same_bill(a: Building, b: Building) -> Bool {
+  a.period == b.period
+    and a.tariff == b.tariff
+    and a.main_liters == b.main_liters
+    and a.common == b.common
+    and a.pumps == b.pumps
+    and a.standard_daily_liters == b.standard_daily_liters
+    and a.households.size == b.households.size
+    and every at, household in a.households { is_same_home(household, b.households[at]) }
+}
+
+spec fn is_same_home(a: Household, b: Household) -> Bool {
+  a.name == b.name and a.floor == b.floor and a.residents == b.residents and a.vacant == b.vacant
+}
+
+// `building` has each of the names that `other` has.
+pub spec fn lists_all_of(building: Building, other: Building) -> Bool {
+  every theirs in other.households {
+    any ours in building.households { names.key(ours.name) == names.key(theirs.name) }
+  }
+}
+
 pub fn Building.has_use_for(self, pump: Pump) -> Bool {
   @households.any(household => pump.serves(household.floor))
 }

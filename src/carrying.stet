@@ -1,6 +1,6 @@
 // Carries readings and histories from bill to bill, and finds the stretches that end.
 
-import ./building { Building, History, Household, Refusal }
+import ./building { Building, History, Household, Refusal, is_same_bill }
 import ./names
 import ./period { Period }
 import ./units { Liters }
@@ -25,6 +25,8 @@ pub fn Meters.new() -> Meters { Meters { by_key: Map() } }
 // Fills in the openings and histories that the bill at `at` leaves out, and returns the stretches
 // that end in it, in its order. No name may be listed twice.
 pub fn Meters.carry(edit self, edit bill: Building, at: Size) -> List<Stretch> fails Refusal {
+  claim is_same_bill(bill, old bill)
+
   var ended = List<Stretch>()
   for position, edit household in bill.households {
     edit meter = @by_key.get_or_insert(names.key(household.name), Meter {})

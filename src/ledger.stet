@@ -3,7 +3,7 @@
 pub module
 
 import ./billing
-import ./building { Building, Refusal }
+import ./building { Building, Refusal, is_same_bill, lists_all_of }
 import ./carrying { Meters, Stretch }
 import ./metering
 import ./names
@@ -21,6 +21,8 @@ pub type Ledger {
   rooms: List<Room> = [],  // One for each bill.
   meters: Meters = Meters.new(),
 }
+  // Nobody who was billed is missing from the last bill.
+  claim every bill in @bills { lists_all_of(@bills[@bills.size - 1], bill) }
 
 data Room { before_spreading: Liters, left: Liters }
 
@@ -52,6 +54,16 @@ pub fn Ledger.new() -> Ledger { Ledger {} }
 
 // Adds the next bill, and spreads the stretches that end in it.
 pub fn Ledger.with_bill(take self, entered: Building) -> Ledger fails Mistake {
+  claim if succeeds { result.bills.size == (old @bills).size + 1 }
+  claim if succeeds { is_same_bill(result.bills[(old @bills).size], entered) }
+  claim if succeeds {
+    every at, bill in old @bills { is_same_bill(result.bills[at], bill) }
+  }
+
+  claim if succeeds and result.spread_positions.is_empty() {
+    result.bills[..(old @bills).size] == old @bills and result.unbilled_liters == 0
+  }
+
   if entered.repeated_name() is some(name) { fail Mistake.in_building(:repeated_name(name)) }
   if @bills.last() is some(previous) { check_follows(entered, previous) }
 
@@ -77,6 +89,11 @@ pub fn Ledger.with_bill(take self, entered: Building) -> Ledger fails Mistake {
 }
 
 fn check_follows(bill: Building, previous: Building) {
+  claim succeeds
+    == (bill.period.first.day_number() == previous.period.last.day_number() + 1
+      and lists_all_of(bill, previous)
+      and lists_all_of(previous, bill))
+
   if bill.period.first.day_number() != previous.period.last.day_number() + 1 {
     fail Mistake.period_out_of_step
   }
@@ -87,6 +104,8 @@ fn check_follows(bill: Building, previous: Building) {
 
 // Returns the name of a household that `bill` lists and `other` doesn't.
 fn name_only_in(bill: Building, other: Building) -> Text? {
+  claim (result is none) == lists_all_of(other, bill)
+
   keys = Set.of(other.households.map(household => names.key(household.name)))
   bill.households.first_where(household => not keys.has(names.key(household.name)))?.name
 }
@@ -112,6 +131,9 @@ fn room_in(bill: Building) -> Liters fails Mistake {
 
 // Puts the meter's liters in place of the stretch's estimates, and returns those that don't fit.
 fn spread(stretch: Stretch, edit bills: List<Building>, edit rooms: List<Room>) -> Liters {
+  claim bills.size == (old bills).size
+  claim every at, bill in old bills { is_same_bill(bills[at], bill) }
+
   room = stretch.places.sum(place => i128(rooms[place.bill].before_spreading))
   if stretch.liters > room {
     fail Mistake.stretch_exceeds_room(stretch.name, stretch.liters, Liters(room))
