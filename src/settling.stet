@@ -31,7 +31,8 @@ pub fn settle(bills: [Building]) -> Statement fails Refusal {
   claim if succeeds { adds_up(result) }
   claim if succeeds { settles_only_for_stretches(result) }
 
-  // What's due is all that a household's shares have grown by since one bill ago.
+  // Each Due is what the household's shares of all the bills have grown by since one bill ago. So
+  // its Dues so far add up to those shares.
   claim if succeeds {
     ledger_of(bills[..bills.size - 1]) is some(before)
       and ledger_of(bills) is some(now)
@@ -93,7 +94,6 @@ fn settle_next(take earlier: Ledger, bill: Building) -> Statement fails Mistake 
   }
 
   for at, position in ledger.spread_positions {
-    invariant shares.size == statement.shares.size
     invariant every done, each in shares {
       is_settled(each, statement.shares[done], sent, ledger.bills[..last])
     }
@@ -104,11 +104,8 @@ fn settle_next(take earlier: Ledger, bill: Building) -> Statement fails Mistake 
   }
 
   proof settling_adds_up(shares, sent, ledger.bills)
-  answer = Statement { ..statement, unbilled_liters: ledger.unbilled_liters, shares }
-  prove asks_for_difference(answer.shares, sent, ledger.bills)
-  prove settles_change(answer, sent, ledger.bills)
   prove (old earlier).with_bill(bill) returns after and identical(after.bills, ledger.bills)
-  answer
+  Statement { ..statement, unbilled_liters: ledger.unbilled_liters, shares }
 }
 
 // Each household's total over these bills, by the key of its name.

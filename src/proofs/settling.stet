@@ -16,6 +16,7 @@ pub spec fn settles_only_for_stretches(statement: Statement) -> Bool {
     or every share in statement.shares { share.settled == 0 }
 }
 
+// Each Due is the household's total over `now`, less its total over `before`.
 pub spec fn asks_for_difference(shares: [Share], before: [Building], now: [Building]) -> Bool {
   opaque
 
@@ -74,6 +75,7 @@ spec fn is_settled(share: Share, plain: Share, before: [Building], now: [Buildin
     and due == plain.total + settled
 }
 
+// Spreading changes no bill's amount, so the changes in the households' totals cancel out.
 proof fn settling_adds_up(shares: [Share], before: [Building], after: [Building]) {
   require after.size == before.size + 1
 
@@ -88,16 +90,9 @@ proof fn settling_adds_up(shares: [Share], before: [Building], after: [Building]
 
   claim shares.sum(share => share.settled else 0) == 0
   claim shares.sum(share => share.due else 0) == bill_of(last)
-  claim asks_for_difference(shares, before, after) by {
-    unfold asks_for_difference(shares, before, after)
-  }
+  claim asks_for_difference(shares, before, after)
 
   shares_are_the_households(last)
-  prove every at, share in shares { share.name == last.households[at].name }
-  prove every at, bill in before { lists_all_of(last, bill) } by {
-    prove lists_all_of(last, after[at])
-  }
-
   every_coin_has_a_name(before, last)
   every_coin_has_a_name(now, last)
   prove every at, bill in before { bill_of(now[at]) == bill_of(bill) }
@@ -105,7 +100,6 @@ proof fn settling_adds_up(shares: [Share], before: [Building], after: [Building]
   spec totals_now = last.households.map(household => total_over(now, names.key(household.name)))
   spec totals_before =
     last.households.map(household => total_over(before, names.key(household.name)))
-  prove totals_now.sum() == totals_before.sum()
   changes_add_up(shares, totals_before, totals_now)
   prove shares.sum(share => share.total) == shares_of(last).sum(share => share.total)
   prove every at, share in shares {
@@ -121,8 +115,6 @@ proof fn shares_are_the_households(bill: Building) {
   claim shares_of(bill).size == bill.households.size and has_distinct_names(bill)
   claim every at, share in shares_of(bill) { share.name == bill.households[at].name }
   claim shares_of(bill).sum(share => share.total) == bill_of(bill)
-
-  prove every at, share in shares_of(bill) { share.usage.position == at }
 }
 
 proof fn only_own_share_counts(shares: [Share], at: Int) {
@@ -145,7 +137,6 @@ proof fn every_coin_has_a_name(bills: [Building], last: Building) {
     bill_of(bill)
       == last.households.sum(household => total_in(shares_of(bill), names.key(household.name)))
   } by {
-    shares_are_the_households(bill)
     each_share_counts_once(shares_of(bill), last)
   }
 
