@@ -4,10 +4,12 @@ import ../src/apportion
 import ../src/billing
 import ../src/building { Building, Refusal }
 import ../src/metering
+import ../src/ledger { Ledger, Mistake }
 import ../src/names
 import ../src/pumping
 import ../src/report
 import ../src/serial
+import ../src/settling
 import ../src/units { Liters }
 
 const june = """
@@ -41,5 +43,10 @@ fn main() {
 
   _ = billing.divide(Building { ..building, main_liters: 1000 }) catch Refusal(refusal) {
     Console.print("Refused: {refusal}")
+  }
+
+  Console.print("Due: {settling.settle([building]).shares.filter_map(each => each.due)}")
+  _ = Ledger.new().with_bill(building).with_bill(building) catch Mistake(mistake) {
+    Console.print("June again: {mistake}")
   }
 }

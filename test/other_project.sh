@@ -29,4 +29,6 @@ Pumping: [0, 70]
 Compared as: flat 1, and blank: false
 Used 9,000 liters, by estimate (standard)
 Refused: the building's own meters add up to 2000 liters, but the main meter has only 1000
+Due: [250, 1820]
+June again: its period doesn't start the day after the previous one ends
 END
