@@ -17,7 +17,7 @@ Divides a tower's rising-rate water bill by serial cost sharing. The lightest us
 
     Common use was 5,000 liters, and leaks took 3,100 liters.
 
-`--for 2A` prints one resident's slip, without the neighbors' readings. `--json` prints JSON, and `--places 0` suits a currency with no cents. A file of `-` is standard input. It exits with 1 for a mistake in the building or an unknown household, 2 for a wrong option or an unreadable file, and 3 if output was lost.
+`--for 2A` prints one resident's slip, without the neighbors' readings. `--json` prints JSON, and `--places 0` suits a currency with no cents. A file of `-` is standard input. It exits with 1 for a mistake in the input or an unknown household, 2 for a wrong option or an unreadable file, and 3 if output was lost.
 
 ## The input
 [examples/tower.json](examples/tower.json) is a whole building. Water is in liters, and money is in the smallest coin, such as cents.
@@ -32,7 +32,7 @@ Divides a tower's rising-rate water bill by serial cost sharing. The lightest us
 | `pumps` | Optional. Each has a `lowest_floor`, a `highest_floor` and a `cost` for the period. |
 | `standard_daily_liters` | A person's daily use, for estimates with no history. It's 150 if left out. |
 
-Names are compared in one way, in the list, in `--for` and in the library. Invisible characters, which are Unicode's default ignorable code points, are left out wherever they stand. In what remains, spaces at either end are ignored, and any run of whitespace counts as one ordinary space. Case, and how an accent was typed, are ignored too. A name that's listed twice is refused, and so is one that has nothing left. JSON gives each name just as it was entered.
+Names are compared in one way, in the list, in `--for`, from bill to bill and in the library. Invisible characters, which are Unicode's default ignorable code points, are left out wherever they stand. In what remains, spaces at either end are ignored, and any run of whitespace counts as one ordinary space. Case, and how an accent was typed, are ignored too. A name that's listed twice is refused, and so is one that has nothing left. JSON gives each name just as it was entered.
 
 A household that lacks either reading is estimated from its person-days, which are its residents times the days that it wasn't vacant. The rate is from its own history, or else the standard. Water that's still unexplained is a leak.
 
@@ -46,10 +46,44 @@ A household that lacks either reading is estimated from its person-days, which a
 
 [NOTES.md](NOTES.md) has the finer rules.
 
+## Settling estimates
+With `--settle`, the input is a JSON list of one building's bills, oldest first, each in the form above. Append one each month. The command prints the last, and assumes that each earlier one was sent as `--settle` printed it then.
+
+In [examples/two_months.json](examples/two_months.json), 3A isn't read in June. It's estimated at 9,000 liters, and 6,000 more count as a leak. July's reading shows that they were 3A's, so its neighbors get back what they paid for them:
+
+    $ tmp/main examples/two_months.json --settle
+    Household  Reading         Liters  Water  Common  Leaks  Standing  Pumping  Total  Settled    Due
+    1A         meter            2,000   2.40    0.60   0.00      3.00     0.00   6.00    -4.00   2.00
+    2A         meter            4,000   6.00    0.60   0.00      3.00     0.00   9.60    -5.20   4.40
+    3A         meter (spread)  15,500  46.20    1.20   0.00      3.00     0.00  50.40     9.20  59.60
+    All                        21,500  54.60    2.40   0.00      9.00     0.00  66.00     0.00  66.00
+
+    Common use was 2,000 liters, and leaks took 0 liters.
+
+**Carrying.** Households are matched by name, in any order. An opening that's left out is the previous bill's closing, if there is one. One that's entered starts afresh, as with a new meter: it isn't compared with earlier readings, and open estimates before it are never settled. An unread household with no `history` is estimated from its latest earlier period that had some person-days and both readings, carried or entered.
+
+**Spreading.** A stretch is two or more periods from a known opening to the next closing, with no reading between. Once that closing arrives, the meter's liters replace the stretch's estimates:
+1. Each period gets its part by the household's person-days (by days, if the stretch has none), rounded down, but no more than its room. Room is the main meter's liters, less the meters that were read, common use's included, and liters already spread there.
+2. The rest goes to the stretch's periods, oldest first, as far as they have room.
+3. What still doesn't fit is unbilled. The table and slips of the bill that ends the stretch say how much.
+
+Stretches are spread in the order that they end. Those that end together go fewest liters first, then as that bill lists them. Spread liters count as read when each period is divided, with its own tariff and pumps, so other estimates may be cut.
+
+**Settling.** A household's Settled is its total over the earlier bills as they're now divided, less that total as they were divided one bill ago. Due is Total plus Settled. Either may be negative. In JSON, each share has `settled` and `due`, the statement has `unbilled_liters`, and the `source` of spread liters is `spread`.
+
+**Refusals.** An empty list is refused. So are these, with the bill's number:
+- a period that doesn't start the day after the previous one ends
+- households that differ from the previous bill's
+- a stretch whose meter ran backward, or counted more than its periods' room before anything was spread
+- any mistake that a bill can have alone, once readings are carried, or a sum too large to count.
+
 ## Limits
 - Estimates that don't fit in the main meter's water are cut. While they're being cut, more water on the main meter raises them all, and nothing shows who took it. So an unread neighbor who takes more can then raise the others' Water.
 - What an unread household takes beyond its estimate counts as a leak. It leaves the neighbors' Water alone, but raises their Leaks, and so their totals.
-- Each bill stands alone, so an estimate is never settled, even once the meter is read. The neighbors don't get back what they paid for an unread household's extra water.
+- Without `--settle`, each bill stands alone, and the neighbors don't get back what they paid for an unread household's extra water.
+- When a stretch's water was used is a guess, so overlapping stretches can leave liters unbilled. The one that's spread last goes short, so it can pay less than a neighbor whose meter counted less.
+- Settled goes to the name, whoever lives there now.
+- `--settle` keeps no record of what was sent. If you edit an earlier bill, the difference that the edit makes to it is never settled.
 - Any other difference between two names still counts. "1A" and "1 A" are two households, and so are names with look-alike letters from different alphabets, such as a Latin A and a Cyrillic one.
 - A control character in a name, such as a tab, prints as U+FFFD, and so does a direction override, embedding or isolate. Such a name can't be copied from the table into `--for` as it is. Type a space for a tab, and leave the direction characters out.
 
@@ -61,6 +95,8 @@ statement = billing.divide(building)
 for share in statement.shares { Console.print("{share.name} pays {share.total} cents") }
 ```
 
+`settling.settle` takes a list of `Building`s, and returns the last one's `Statement` or fails with a `settling.Refusal`. It fills in `settled`, `due` and `unbilled_liters`, which `billing.divide` leaves as none. A `ledger.Ledger` has all the bills as they now stand, ready for `billing.divide`.
+
 The parts can be used alone too, such as `serial.charges` and `serial.leak_charges` for the layers, and `metering.balance` for the estimates. [examples/parts.stet](examples/parts.stet) calls each one. `names.key` gives what's compared of a name, and `names.is_blank` says whether a `Household` would refuse it.
 
 To use the library in another Stet project, run this there, with the path of this project's src folder:
@@ -70,7 +106,7 @@ To use the library in another Stet project, run this there, with the path of thi
 Then write `import water/billing`, and for the other modules, `import water/billing/building` and so on.
 
 ## What's proved
-The proofs start at a `Building`, and stop at the `Statement` that `billing.divide` returns for it, or the share that `share_of` finds there.
+The proofs start at a `Building`, and stop at the `Statement` that `billing.divide` returns for it, or the share that `share_of` finds there. Those about settling go from a list of them to what `settling.settle` returns.
 
 For every building:
 - `divide` ends, and never panics, so nothing overflows and no item is negative. Running out of memory isn't covered.
@@ -94,6 +130,14 @@ For any two bills that are both divided, and differ in just one of these ways:
 - If tiers change that the building wouldn't have reached, leak included, had nobody used more than some household, then its whole share stays exactly the same. If only the leak would have reached them, its Water and Common do.
 - If pumps that don't serve a household's floor are added, removed or repriced, its whole share stays exactly the same.
 
+For every list of bills that's settled:
+- Due is Total plus Settled. Settled adds up to zero, and Due to the last bill, to the coin.
+- Nothing is settled twice or missed: a household's Due is its shares of all the bills as they're now divided, less its shares as they were divided one bill ago.
+- If no share is marked as spread, everybody's Settled is zero.
+- Carrying and spreading change nothing in a bill but its households' readings and histories. The last bill's liters, items and totals are those that `billing.divide` then gives.
+
+Given a stretch's liters, and its periods' person-days and room, the three steps of spreading are followed exactly. So no period gets more than its room, and liters are only left over once all are full. Finding the stretches and their room is only tested.
+
 ## What's checked at run time
 - The rules of the input's types, such as that prices never fall, that no amount is negative and that no name is blank, are checked whenever such a value is read or built.
 - The parts that can be used alone, such as `serial.charges`, check their `require` lines on every call, and panic if one is broken.
@@ -102,8 +146,10 @@ For any two bills that are both divided, and differ in just one of these ways:
 - That a household's Water is within rounding of the exact serial share, and its Leaks within rounding of the two parts in the table.
 - That using less never costs more between floors too, if the same pumps serve both.
 - That whitespace, case and how an accent was typed are ignored in a name, and that other differences count. Which characters are invisible or whitespace, and so which names are blank, is tested for every code point.
+- Which openings and histories are carried, which stretches there are, their order and room, that spreading leaves the meters that were read alone, and how many liters are reported as unbilled.
+- Which lists of bills are refused, and for which bill, and that `settle` doesn't panic.
 - Reading the JSON and the options, the exit codes, and all that the command prints. The table and the slips of drawn buildings are read back and compared with their statements.
 - That another project can add the library, and that both programs in examples/ print the right answers there.
-- The size of a real run. A script runs the command on 100,000 households, which takes about a second.
+- The size of a real run. A script runs the command on 100,000 households, which takes about a second. Another settles ten years of monthly bills for 1,000 households, which takes about as long.
 
-The tests also compare whole statements and refusals of drawn buildings with a plain model, [src/model.tests](src/model.tests), which calls none of the library's functions.
+The tests also compare whole statements and refusals of drawn buildings with a plain model, [src/model.tests](src/model.tests), which calls none of the library's functions. [src/settling_model.tests](src/settling_model.tests) does the same for drawn lists of bills, month by month.

@@ -1,4 +1,4 @@
-// The command that drives the library: it reads a building as JSON, and prints the shares.
+// The command that drives the library: it reads a building's bills as JSON, and prints the shares.
 import cli
 import decimal { Places }
 import io

@@ -2,6 +2,7 @@
 import server/scenarios { CommandResult, run_command }
 
 const tower: [u8] = embed "../examples/tower.json"
+const two_months: [u8] = embed "../examples/two_months.json"
 
 fn with_tool(scene: fn()) {
   scenarios.run(main, autostart: false, files: [("tower.json", tower.utf8_lossy())], scene)
@@ -408,6 +409,7 @@ test "once an unread meter is read, its neighbors get back what they paid for it
 
   with_tool(() => {
     expect run_settle([june_without_3a(23_000), july_with_3a(23_500, 31_500)]) == printed(expected)
+    expect run_command("- --settle", input: two_months.utf8_lossy()) == printed(expected)
   })
 }
 
