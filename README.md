@@ -83,6 +83,7 @@ Stretches are spread in the order that they end. Those that end together go fewe
 - Without `--settle`, each bill stands alone, and the neighbors don't get back what they paid for an unread household's extra water.
 - When a stretch's water was used is a guess, so overlapping stretches can leave liters unbilled. The one that's spread last goes short, so it can pay less than a neighbor whose meter counted less.
 - Settled goes to the name, whoever lives there now.
+- Once the bills so far add up to more than 2^63 - 1 coins, `--settle` has to check each one's Dues too, which can take half a minute for ten years of 1,000 households.
 - `--settle` keeps no record of what was sent. If you edit an earlier bill, the difference that the edit makes to it is never settled.
 - Any other difference between two names still counts. "1A" and "1 A" are two households, and so are names with look-alike letters from different alphabets, such as a Latin A and a Cyrillic one.
 - A control character in a name, such as a tab, prints as U+FFFD, and so does a direction override, embedding or isolate. Such a name can't be copied from the table into `--for` as it is. Type a space for a tab, and leave the direction characters out.
@@ -134,9 +135,9 @@ For every list of bills that's settled:
 - Due is Total plus Settled. Settled adds up to zero, and Due to the last bill, to the coin.
 - Nothing is settled twice or missed: a household's Due is its shares of all the bills as they're now divided, less its shares as they were divided one bill ago.
 - If no share is marked as spread, everybody's Settled is zero.
-- Carrying and spreading change nothing in a bill but its households' readings and histories. The last bill's liters, items and totals are those that `billing.divide` then gives.
+- Carrying and spreading change nothing in a bill but its households' readings and histories. Each household's liters, items and total are those that `billing.divide` then gives for the last bill.
 
-Given a stretch's liters, and its periods' person-days and room, the three steps of spreading are followed exactly. So no period gets more than its room, and liters are only left over once all are full. Finding the stretches and their room is only tested.
+Given a stretch's liters, and its periods' person-days and room, the three steps of spreading are followed exactly. So no period gets more than its room, and liters are only left over once all are full. Finding those numbers, and putting the spread liters into the right bills, is only tested.
 
 ## What's checked at run time
 - The rules of the input's types, such as that prices never fall, that no amount is negative and that no name is blank, are checked whenever such a value is read or built.
