@@ -1,7 +1,7 @@
 # Notes
 
 ## Open questions
-1. Should rule 2 hold over a whole stretch too? It's taken to be about one bill's Total and the liters on that bill, since the ticket fixes how stretches are spread. But say that two like households' meters count 6,000 and 7,000 liters over the same periods, whose room is 10,000. The first is billed for 6,000 and the second for 4,000, so the one that used less pays more. Those meters can't both be right, so such a list could be refused instead.
+1. What if metered common use alone is over the main meter, but within the tolerance? The households then have fewer liters than the excess, and common use stays as read, so nothing could make the liters or the shares add up (rules 1 and 5). Such a bill is still refused. Common use could be trimmed instead.
 
 ## Rules that must always hold
 1. Our shares add up to the building's bill, to the smallest coin.
@@ -17,8 +17,10 @@
 11. Settled adds up to zero, so Due adds up to this bill, to the coin.
 12. Nothing is settled twice or missed: my Dues so far add up to my shares of those bills as they're now divided.
 13. If no stretch ends in a bill, everybody's Settled is zero.
+14. Whatever is accepted with no tolerance gets exactly the same answer with any tolerance.
+15. No bill is accepted whose meters are further over the main one than its tolerance.
 
-With `--settle`, rules 1 to 8 are about each bill as it's divided, with spread liters counted as read, and not about Settled or Due.
+With `--settle`, rules 1 to 8 are about each bill as it's divided, with spread liters counted as read, and not about a whole stretch, Settled or Due. In a bill that's trimmed, rules 2, 3 and 7 hold whether use is compared by the meters or by the trimmed liters.
 
 ## Other rules
 - Layers are per household, so a "heavier user" is one that used more liters. Sizes count only toward estimates and common use.
@@ -26,7 +28,9 @@ With `--settle`, rules 1 to 8 are about each bill as it's divided, with spread l
 - A consumption charge is rounded down, and heavier users pick up the odd coins, since rules 2 and 3 need that. So the heaviest can pay a few coins more than the exact share, and under 8 more among 1,000 households.
 - A leak charge's two parts are rounded down as one, and heavier users pick up the odd coins in the same way. The heaviest also takes the rounding of the bill itself, so up to one coin more. Leak charges can thus differ by a few coins even when all the water has one price.
 - The other items are each split to within a coin of the exact share, and so is each pump. In a tie, the heavier user gets the odd coin.
-- Of two households that used exactly the same, the one that's listed later gets any odd coins.
+- Of two households that used exactly the same, the one that's listed later gets any odd coins. If both were trimmed to nothing, the one whose meter counted more gets them, since rule 2 needs that.
+- Nobody is trimmed below zero. What a household's liters can't cover comes off the others, as evenly as possible.
+- An estimate of 0 for common use isn't said to be cut, even in a bill that's trimmed.
 - An estimate from a history is rounded to the nearest liter, with half a liter going up.
 - An estimate never depends on what the neighbors used, apart from this: estimates (including one for common use) that come to more than the meters leave unexplained are all cut in proportion, and the few liters lost to rounding count as a leak.
 - What an unread household uses beyond its estimate can't be told from a leak, and is shared as one. Rule 4 counts it as a leak too.
@@ -36,9 +40,11 @@ With `--settle`, rules 1 to 8 are about each bill as it's divided, with spread l
 - Case is ignored by Unicode's default rules, so Weiß and Weiss are one name, and the Turkish IŞIK and Işık are two.
 - Joiners and variation selectors count as invisible, even where they change the shape of a letter or an emoji. A zero-width space isn't a space, so "1A" with one in the middle is 1A, and not "1 A".
 - In the table and on a slip, a name's invisible direction marks are left out, and a control character or a direction override, embedding or isolate shows as U+FFFD.
-- These are refused: a tariff whose price falls, a meter that ran backward, private meters that add up to more than the main one (common use's included), a pump that serves nobody, a blank name, a name that's listed twice, an unknown JSON field, and a bill or an estimate beyond 2^63 - 1.
+- These are refused: a tariff whose price falls, a meter that ran backward, private meters that add up to more than the main one (common use's included) and can't be trimmed, a `tolerance_percent` that isn't a whole number from 0 to 10, a pump that serves nobody, a blank name, a name that's listed twice, an unknown JSON field, and a bill or an estimate beyond 2^63 - 1.
 - A history that's entered counts for its own bill only. One that's carried outlasts a new meter, and never comes from spread liters.
 - A closing with no known opening before it settles nothing, but is the next bill's opening.
 - An estimate for common use takes no room, so spread liters can cut it.
+- Spread liters aren't a pair of readings. So a bill in which a stretch ends is refused for any excess, and no bill in a stretch is ever trimmed.
+- Each stretch may exceed its room by all of its periods' tolerances, whatever other stretches share those periods. Each tolerance is rounded down before they're added.
 - A list is refused for the first bill that has a mistake, or that would have been refused when it was the last. A mistake in the JSON or in a field's own rules comes before those.
 - The sums that can be too large to count are a bill's unbilled liters and a household's Settled or Due, if they don't fit in a signed 64-bit number.
