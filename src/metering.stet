@@ -2,6 +2,7 @@
 
 pub module
 
+import json { Json }
 import ./building { Building, CommonUse, Household, PersonDays, Refusal }
 import ./period { days_at_home }
 import ./units { Liters }
@@ -16,7 +17,10 @@ pub data Usage {
   person_days: PersonDays,
   liters: Liters,
   source: Source,
+  trimmed_liters: Liters = 0,  // What its meter counted beyond `liters`.
 }
+
+pub Usage is Json { skip trimmed_liters }
 
 pub data Balance {
   usages: List<Usage>,
