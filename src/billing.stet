@@ -38,6 +38,7 @@ pub data Statement {
   common_liters: Liters,
   leaked_liters: Liters,
   estimates_were_cut: Bool,
+  excess_liters: Liters? = none,    // What was trimmed off the households' meters, if anything.
   unbilled_liters: Liters? = none,  // Only `settling.settle` gives this.
   shares: List<Share>,              // In the order of the building's households.
 }
@@ -123,6 +124,7 @@ pub fn divide(building: Building) -> Statement fails Refusal {
     common_liters: water.common_liters,
     leaked_liters: water.leaked_liters,
     estimates_were_cut: water.estimates_were_cut,
+    excess_liters: if water.excess_liters > 0 { water.excess_liters } else { none },
     shares: in_order,
   }
 }

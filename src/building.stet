@@ -16,9 +16,26 @@ pub data Building {
   households: List<Household>,
   pumps: List<Pump> = [],
   standard_daily_liters: Liters = 150,  // A person's use, for an estimate with no history to go by.
+  tolerance_percent: TolerancePercent = 0,
 } where households.size > 0, "a building needs a household"
 
 pub Building is Json
+
+pub type TolerancePercent = Int where 0 <= it <= 10
+
+// How far good meters may be over the main one.
+pub fn Building.tolerance(self) -> Liters { Int(i128(@main_liters) * @tolerance_percent / 100) }
+
+// What the building's own meters counted, common use's included.
+pub fn Building.metered_liters(self) -> i128 {
+  @households.sum(household => {
+    if household.opening is some(opening) and household.closing is some(closing) {
+      i128(closing) - opening
+    } else {
+      0
+    }
+  }) + if @common is :metered(liters) { liters } else { 0 }
+}
 
 // Returns a name that two households have, as `names.key` compares them.
 pub fn Building.repeated_name(self) -> Text? {
@@ -63,6 +80,7 @@ pub spec fn is_same_bill(a: Building, b: Building) -> Bool {
     and a.common == b.common
     and a.pumps == b.pumps
     and a.standard_daily_liters == b.standard_daily_liters
+    and a.tolerance_percent == b.tolerance_percent
     and a.households.size == b.households.size
     and every at, household in a.households { is_same_home(household, b.households[at]) }
 }

@@ -114,14 +114,7 @@ fn name_only_in(bill: Building, other: Building) -> Text? {
 fn room_in(bill: Building) -> Liters fails Mistake {
   claim if succeeds { result == metering.unexplained(bill) }
 
-  metered = bill.households.sum(household => {
-    if household.opening is some(opening) and household.closing is some(closing) {
-      i128(closing) - opening
-    } else {
-      0
-    }
-  }) + if bill.common is :metered(liters) { liters } else { 0 }
-
+  metered = bill.metered_liters()
   if metered > bill.main_liters {
     fail Mistake.in_building(:meters_exceed_main(metered, bill.main_liters))
   }

@@ -5,6 +5,7 @@ pub module
 import json { Json }
 import ./building { Building, CommonUse, Household, PersonDays, Refusal }
 import ./period { days_at_home }
+import ./trimming
 import ./units { Liters }
 
 // Where a number of liters came from. Only `settling.settle` gives `spread`.
@@ -27,6 +28,7 @@ pub data Balance {
   common_liters: Liters,
   leaked_liters: Liters,
   estimates_were_cut: Bool,
+  excess_liters: Liters = 0,  // What was trimmed off the households' meters.
 }
 
 // Returns each household's use, in the building's order, and calls whatever is left over a leak.
@@ -79,7 +81,22 @@ pub fn balance(building: Building) -> Balance fails Refusal {
 
   uncut = readings(building)
   proof totals_agree(uncut, building)
-  reconcile(uncut, building.common, building.main_liters)
+  excess_liters = excess_to_trim(building)
+  water = reconcile(trimming.trim(uncut, excess_liters), building.common, building.main_liters)
+  Balance { ..water, excess_liters }
+}
+
+// How far the building's own meters are over the main one, or 0 if that can't be accepted.
+internal fn excess_to_trim(building: Building) -> Liters {
+  if building.households.any(household => household.opening is none or household.closing is none) {
+    return 0
+  }
+
+  // Common use stays as read, so even trimming every household to nothing wouldn't make this fit.
+  if building.common is :metered(liters) and liters > building.main_liters { return 0 }
+
+  excess = building.metered_liters() - building.main_liters
+  if 0 < excess <= building.tolerance() { Int(excess) } else { 0 }
 }
 
 // No meter ran backward, every estimate can be counted, and the meters fit in the main one.

@@ -45,6 +45,50 @@ test "readings that can't be right are refused" {
   }) fails Refusal.meters_exceed_main(11, 10)
 }
 
+fn tolerant(main_liters: Liters, common: CommonUse, take households: List<Household>) -> Building {
+  Building { ..tower(main_liters, households), common, tolerance_percent: 2 }
+}
+
+test "an excess is trimmed up to the tolerance, which is rounded down" {
+  households: List<Household> = [metered("a", 300), metered("b", 669)]
+  water = balance(tolerant(1049, :metered(100), households))
+  expect (water.liters(), water.excess_liters) == ([290, 659], 20)
+  expect (water.common_liters, water.leaked_liters, water.estimates_were_cut) == (100, 0, false)
+  expect balance(tolerant(1049, :metered(101), households)) fails Refusal.meters_exceed_main(
+    1070,
+    1049,
+  )
+}
+
+test "an excess leaves nothing for an estimate of common use" {
+  estimate = each(0, 500)
+  water = balance(tolerant(1000, :estimated(estimate), [metered("a", 1001)]))
+  expect (water.liters(), water.common_liters, water.leaked_liters) == ([1000], 0, 0)
+  expect water.estimates_were_cut == (estimate > 0)
+}
+
+test "an excess is refused if a household lacks either reading, even one that's empty" {
+  empty = unread("b", 0)
+  other = each(empty, Household { ..empty, opening: 5 }, Household { ..empty, closing: 5 })
+  building = tolerant(1000, :metered(0), [metered("a", 1001), other])
+  expect balance(building) fails Refusal.meters_exceed_main(1001, 1000)
+}
+
+test "an excess is refused if the households don't have that many liters" {
+  households: List<Household> = [metered("a", 2), metered("b", 7)]
+  expect balance(tolerant(1000, :metered(1000), households)).liters() == [0, 0]
+  expect balance(tolerant(1000, :metered(1001), households)) fails Refusal.meters_exceed_main(
+    1010,
+    1000,
+  )
+}
+
+test "the largest main meter has a tolerance too" {
+  most = Int.max_value()
+  water = balance(tolerant(most, :metered(most / 50), [metered("a", most)]))
+  expect (water.liters(), water.excess_liters) == ([most - most / 50], most / 50)
+}
+
 test "huge numbers are refused or counted, and never overflow" {
   most = Int.max_value()
   expect balance(tower(most, [
