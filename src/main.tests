@@ -559,3 +559,114 @@ test "so is a mistake in a bill's JSON" with scenarios {
     expect run_command("- --settle", input: june) == refusal("must be a list")
   })
 }
+
+// The bill with a `tolerance_percent`, which is given as JSON.
+fn with_tolerance(bill: Str, percent: Str) -> Text {
+  bill.replace(`"main_liters"`, "\"tolerance_percent\": {percent}, \"main_liters\"")
+}
+
+// The flats' meters come to 18,300 liters, and common use's to 2,000. There's no third tier.
+fn two_tier_june(main_liters: Int, pumps: Str = "") -> Text {
+  small_building(main_liters, [flat(1, 1, 2100), flat(2, 1, 4100), flat(3, 2, 12_100)], pumps)
+    .replace(`, {"above_liters": 20000, "price": 600}`, "")
+}
+
+test "meters that are a little over the main one are trimmed to fit" with scenarios {
+  expected = """
+    Household  Reading  Liters  Water  Common  Leaks  Standing  Pumping  Total
+    1A         meter     2,000   2.40    0.60   0.00      3.00     0.00   6.00
+    2A         meter     4,000   6.00    0.60   0.00      3.00     4.00  13.60
+    3A         meter    12,000  25.20    1.20   0.00      3.00    12.00  41.40
+    All                 18,000  33.60    2.40   0.00      9.00    16.00  61.00
+
+    Common use was 2,000 liters, and leaks took 0 liters.
+    The meters were 300 liters over the main one, and were trimmed to fit.
+    """
+
+  bill = two_tier_june(20_000, `{"lowest_floor": 2, "highest_floor": 3, "cost": 1600}`)
+  with_tool(() => {
+    expect run_command("-", input: with_tolerance(bill, "2")) == printed(expected)
+  })
+}
+
+test "a slip says that the meters were trimmed, after the estimate that was cut" with scenarios {
+  expected = """
+    2A, floor 2, 30 person-days
+    Used 4,000 liters, by meter
+
+    Water     4.80
+    Common    0.00
+    Leaks     0.00
+    Standing  3.00
+    Pumping   0.00
+    Total     7.80
+
+    The building's bill was 40.20.
+    Common use was 0 liters, and leaks took 0 liters.
+    The estimates were cut to fit the main meter.
+    The meters were 300 liters over the main one, and were trimmed to fit.
+    """
+
+  input = with_tolerance(two_tier_june(18_000).replace("metered", "estimated"), "2")
+  with_tool(() => {
+    expect run_command("- --for 2A", input: input) == printed(expected)
+  })
+}
+
+test "JSON has the excess, and a liter more than the tolerance is refused" with scenarios {
+  expected = `{"bill":180588,"common_liters":0,"leaked_liters":0,"estimates_were_cut":false,`
+    + `"excess_liters":400,"shares":[{"name":"3A",`
+    + `"usage":{"position":0,"floor":3,"person_days":60,"liters":12316,"source":"meter"},`
+    + `"charges":{"consumption":127792,"common":0,"leak":0,"standing":0,"pumping":0},`
+    + `"total":127792},{"name":"1A",`
+    + `"usage":{"position":1,"floor":1,"person_days":30,"liters":3866,"source":"meter"},`
+    + `"charges":{"consumption":26392,"common":0,"leak":0,"standing":0,"pumping":0},`
+    + `"total":26392},{"name":"2A",`
+    + `"usage":{"position":2,"floor":2,"person_days":30,"liters":3867,"source":"meter"},`
+    + `"charges":{"consumption":26404,"common":0,"leak":0,"standing":0,"pumping":0},`
+    + `"total":26404}]}`
+  input = `{"period": {"first": "2026-06-01", "last": "2026-06-30"}, "tariff": {"tiers": `
+    + `[{"above_liters": 0, "price": 6000}, {"above_liters": 10000, "price": 12000}]}, `
+    + `"main_liters": 20049, "tolerance_percent": 2, `
+    + "\"households\": [{entry(3, 0, 12_449)}, {entry(1, 0, 4000)}, {entry(2, 0, 4000)}]}"
+  with_tool(() => {
+    expect run_command("- --json", input: input) == printed(expected)
+    expect run_command("-", input: input.replace("12449", "12450")) == refusal(
+      "the building's own meters add up to 20450 liters, but the main meter has only 20049"
+    )
+  })
+}
+
+test "an excess is refused if a household wasn't read" with scenarios {
+  bill = small_building(20_000, [entry(1, 1000), flat(2, 1, 6200), flat(3, 2, 12_100)])
+  with_tool(() => {
+    expect run_command("-", input: with_tolerance(bill, "10")) == refusal(
+      "the building's own meters add up to 20300 liters, but the main meter has only 20000"
+    )
+  })
+}
+
+test "a tolerance has to be a whole number from 0 to 10" with scenarios {
+  (percent, reason) = each(
+    ("11", "must be 0 to 10"),
+    ("-1", "must be 0 to 10"),
+    ("2.5", "must be a whole number"),
+    (`"2"`, "must be a whole number"),
+    ("null", "is null"),
+  )
+
+  bill = with_tolerance(two_tier_june(21_000), percent)
+  with_tool(() => {
+    expect run_command("-", input: bill) == refusal("\"tolerance_percent\": {reason}")
+    expect run_settle([bill]) == refusal("bill 1: \"tolerance_percent\": {reason}")
+  })
+}
+
+test "a tolerance changes nothing that's printed of a bill with no excess" with scenarios {
+  bill = each(tower.utf8_lossy(), two_tier_june(20_300))
+  command = each("-", "- --json", "- --for 2A")
+  with_tool(() => {
+    expect run_command(command, input: with_tolerance(bill, "10"))
+      == CommandResult { stdout: run_command(command, input: bill).stdout }
+  })
+}

@@ -109,6 +109,10 @@ fn remarks(statement: Statement) -> Text {
   var text = "Common use was {volume(statement.common_liters)}, "
   text += "and leaks took {volume(statement.leaked_liters)}.\n"
   if statement.estimates_were_cut { text += "The estimates were cut to fit the main meter.\n" }
+  if statement.excess_liters is some(liters) {
+    text += "The meters were {volume(liters)} over the main one, and were trimmed to fit.\n"
+  }
+
   if statement.unbilled_liters is some(liters) and liters > 0 {
     text += "Settling left {volume(liters)} unbilled.\n"
   }
