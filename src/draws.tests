@@ -40,6 +40,26 @@ pub fn sound_building(seed: u64) -> Building {
   }
 }
 
+// Returns a building whose meters were all read, and come to as much as the main one or more, but
+// within its tolerance. Some count so little that they're trimmed to nothing.
+pub fn building_with_excess(seed: u64) -> Building {
+  var building = sound_building(seed), rng = random.new(~seed), used = 0
+  scale = [12, 200, 20_000, 1_000_000_000_000][rng.below(4)]
+  for edit household in building.households {
+    liters = rng.below([4, scale, scale][rng.below(3)])
+    opening = household.opening else 0
+    household.opening = opening
+    household.closing = opening + liters
+    used += liters
+  }
+
+  percent = 1 + rng.below(10)
+  metered = used + if building.common is :metered(liters) { liters } else { 0 }
+  most = min(metered * percent / (100 + percent), used)
+  main_liters = metered - if rng.below(4) == 0 { most } else { rng.below(most + 1) }
+  Building { ..building, main_liters, tolerance_percent: percent }
+}
+
 pub fn metered_liters(household: Household) -> Int? {
   (try household.closing) - (try household.opening)
 }

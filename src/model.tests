@@ -2,7 +2,7 @@
 // library's functions, so that a slip in one of those can't hide in both.
 import ./billing { Charges, Share, Statement, divide }
 import ./building { Building, Household, Pump }
-import ./draws { metered_liters, sound_building }
+import ./draws { building_with_excess, metered_liters, sound_building }
 import ./metering { Source, Usage }
 import ./period { Period }
 import ./tariff { Tariff }
@@ -56,6 +56,37 @@ pub fn all_metered(building: Building) -> i128 {
     + if building.common is :metered(liters) { liters } else { 0 }
 }
 
+pub fn tolerance(building: Building) -> i128 {
+  i128(building.main_liters) * building.tolerance_percent / 100
+}
+
+fn excess(building: Building) -> i128 { max(all_metered(building) - building.main_liters, 0) }
+
+pub fn is_too_far_over(building: Building) -> Bool {
+  read = building.households.filter_map(household => metered_liters(household))
+  excess(building) > 0
+    and (excess(building) > tolerance(building)
+      or read.size < building.households.size
+      or excess(building) > read.sum(liters => i128(liters)))
+}
+
+// Finds the most that can come off everybody who has it, and then takes the odd liters one at a
+// time: off the lightest user that has one left, and then off the one that's listed first.
+fn trims(volumes: [i128], total: i128) -> List<i128> {
+  var level: i128 = 0
+  for bit in reverse 0..63 {
+    higher = level + (1 << bit)
+    if volumes.sum(liters => min(liters, higher)) <= total { level = higher }
+  }
+
+  var parts = volumes.map(liters => min(liters, level))
+  for at in List.filled_by(volumes.size, each => each).sorted_by(each => (volumes[each], each)) {
+    if parts.sum() < total and volumes[at] > level { parts[at] += 1 }
+  }
+
+  parts
+}
+
 data Water { usages: List<Usage>, common: Int, leaked: Int, was_cut: Bool }
 
 fn water_of(building: Building) -> Water {
@@ -65,18 +96,21 @@ fn water_of(building: Building) -> Water {
     :estimated(liters) => (liters, false)
   }
 
-  room = building.main_liters - all_metered(building)
+  trimmed = trims(uncut.map(((liters, _)) => liters), excess(building))
+  room = max(building.main_liters - all_metered(building), 0)
   wanted = uncut.sum(((liters, _)) => liters) + common - all_metered(building)
   was_cut = wanted > room
   var usages = List<Usage>()
   for position, household in building.households {
-    (liters, source) = uncut[position]
+    (untrimmed, source) = uncut[position]
+    liters = untrimmed - trimmed[position]
     usages.push(Usage {
       position,
       floor: household.floor,
       person_days: person_days(household, building.period),
       liters: Int(if was_cut and source != :meter { liters * room / wanted } else { liters }),
       source,
+      trimmed_liters: Int(trimmed[position]),
     })
   }
 
@@ -189,6 +223,7 @@ pub fn statement_of(building: Building) -> Statement {
     common_liters: common,
     leaked_liters: leaked,
     estimates_were_cut: was_cut,
+    excess_liters: if excess(building) == 0 { none } else { Int(excess(building)) },
     shares,
   }
 }
@@ -208,6 +243,38 @@ test "so do 3,000 fixed ones, which reach each of the finer rules" {
   }
 
   expect seen.size == 8
+  expect seen.filter((_, times) => times < 10).size == 0
+}
+
+test "so does a building with an excess" (seed: u64) {
+  building = building_with_excess(seed)
+  expect divide(building) == statement_of(building)
+}
+
+test "so do 3,000 fixed ones with an excess, which reach each of the rules for trimming" {
+  var seen = Map<Text, Int>()
+  for seed in 0..3000 {
+    building = building_with_excess(u64(seed))
+    statement = statement_of(building)
+    expect divide(building) == statement
+    if statement.excess_liters is none { continue }
+    if statement.estimates_were_cut { seen.increment("common use is cut") }
+    if excess(building) == tolerance(building) { seen.increment("all of the tolerance") }
+
+    usages = statement.shares.map(share => share.usage)
+    if usages.all(usage => usage.liters == 0) { seen.increment("nothing is left") }
+    if usages.any(a => usages.any(b => a.trimmed_liters + 1 < b.trimmed_liters)) {
+      seen.increment("a light user can't cover its part")
+    }
+
+    if usages.any(
+      a => usages.any(b => a.liters + 1 == b.liters and a.trimmed_liters == b.trimmed_liters + 1)
+    ) {
+      seen.increment("an odd liter in a tie")
+    }
+  }
+
+  expect seen.size == 5
   expect seen.filter((_, times) => times < 10).size == 0
 }
 

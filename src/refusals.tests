@@ -1,7 +1,7 @@
 // Compares which buildings are refused, and why, with the list in NOTES.md.
 import ./billing { divide }
 import ./building { Building, History, Pump, Refusal }
-import ./draws { sound_building }
+import ./draws { building_with_excess, sound_building }
 import ./model
 
 // Every reason that there is to refuse a building whose names' letters are in ASCII.
@@ -21,9 +21,8 @@ fn mistakes(building: Building) -> List<Refusal> {
     }
   }
 
-  metered = model.all_metered(building)
-  if metered > building.main_liters {
-    found.push(:meters_exceed_main(metered, building.main_liters))
+  if model.is_too_far_over(building) {
+    found.push(:meters_exceed_main(model.all_metered(building), building.main_liters))
   }
 
   if model.bill(building) > Int.max_value() { found.push(:bill_too_large) }
@@ -117,4 +116,26 @@ test "the changes reach both sides of each refusal's edge, where the model still
     expect (change, refused_over_it >= refused_at_edge + 5) == (change, true)
     expect (change, refused_at_edge < 50) == (change, true)
   }
+}
+
+test "an excess is refused just as by the model, as the main meter falls or a reading is lost" (
+  seed: u64,
+  pick: u8,
+) {
+  building = building_with_excess(seed)
+  expect check_against_model(building) is none
+
+  // The least main meter that the tolerance allows, and the least that common use does.
+  percent = building.tolerance_percent
+  least = Int((model.all_metered(building) * 100 + 99 + percent) / (100 + percent))
+  common = if building.common is :metered(liters) { liters } else { 0 }
+  for main_liters in [least, least - 1, common, common - 1] {
+    if main_liters >= 0 {
+      _ = check_against_model(Building { ..building, main_liters })
+    }
+  }
+
+  var unread = copy building
+  unread.households[Int(pick) % building.households.size].closing = none
+  _ = check_against_model(unread)
 }
