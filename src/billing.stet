@@ -254,11 +254,12 @@ spec fn presence(usages: [Usage]) -> [Weight] {
   usages.map(usage => Weight(if was_anyone_home { usage.person_days } else { 1 }))
 }
 
+// Households that were trimmed to nothing keep the order of their meters.
 fn lightest_first(usages: [Usage]) -> List<Usage> {
   claim is_permutation(result, usages)
   claim is_ranked(result)
 
-  usages.sorted_by(usage => (usage.liters, usage.position))
+  usages.sorted_by(usage => (usage.liters, usage.trimmed_liters, usage.position))
 }
 
 // Every item is split in the order of `ranked`, lightest first. That way no item's odd coin can

@@ -141,14 +141,14 @@ pub fn bill(building: Building) -> i128 {
 }
 
 // Rounds each share down, and hands out the odd coins one at a time: to whoever lost most, then to
-// the heavier user, and then to the one that's listed later.
+// the heavier user, as it was before trimming, and then to the one that's listed later.
 fn in_proportion(amount: Int, usages: [Usage], weight: fn(Usage) -> Int) -> List<Int> {
   whole = usages.sum(usage => i128(weight(usage)))
   var shares = usages.map(usage => Int(i128(amount) * weight(usage) / whole))
   while shares.sum() < amount {
     next = usages.find_max_by(usage => {
       lost = i128(amount) * weight(usage) - whole * shares[usage.position]
-      (lost, usage.liters, usage.position)
+      (lost, usage.liters + usage.trimmed_liters, usage.position)
     }) else panic("a building has a household")
 
     shares[next] += 1

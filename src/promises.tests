@@ -2,8 +2,8 @@
 // coins and cut estimates are common.
 import ./billing { Share, Statement, divide }
 import ./building { Building, CommonUse, History, Household, Pump }
-import ./draws { sound_building }
-import ./samples { TierStep, june, rising_tariff }
+import ./draws { building_with_excess, metered_liters, sound_building }
+import ./samples { TierStep, june, metered, rising_tariff, three_tiers, tower }
 import ./tariff { Price, Tariff, Tier }
 
 type Few = Int where 0 <= it <= 2
@@ -242,5 +242,55 @@ test "a dear tier that only heavier users took the building into changes nothing
     tiers.push(Tier { above_liters: top, price: Price(99_000) })
     dearer = Building { ..building, tariff: Tariff { ..building.tariff, tiers } }
     expect divide(dearer).shares[at] == share
+  }
+}
+
+test "of two households that are trimmed to nothing, the lighter doesn't get the odd coin" {
+  statement = divide(Building {
+    ..tower(1000, [metered("a", 9), metered("b", 2), metered("c", 1050)]),
+    tariff: Tariff { ..three_tiers(), standing_charge: 902 },
+    tolerance_percent: 10,
+  })
+
+  expect statement.shares.map(share => (share.usage.liters, share.total))
+    == [(0, 301), (0, 300), (1000, 401)]
+}
+
+fn counted_by_meters(building: Building) -> List<Int> {
+  building.households.map(household => metered_liters(household) else panic("all were read"))
+}
+
+test "in a trimmed bill, a meter that counted less never costs more" (seed: u64) {
+  building = building_with_excess(seed)
+  counted = counted_by_meters(building)
+  shares = divide(building).shares
+  for i, a in shares {
+    for j, b in shares {
+      if counted[i] < counted[j] and are_alike(a, b, building.pumps) { expect a.total <= b.total }
+    }
+  }
+}
+
+test "in a trimmed bill, taking more leaves the Water and Leaks of lighter meters alone" (
+  seed: u64,
+  extra: u8,
+) {
+  building = building_with_excess(seed)
+  counted = counted_by_meters(building)
+  before = divide(building).shares
+  for heavy in 0..before.size {
+    after = divide(with_more_use(building, heavy, extra) else panic("all were read")).shares
+    for at, share in before {
+      if counted[at] >= counted[heavy] { continue }
+      expect after[at].charges
+        == billing.Charges { ..share.charges, pumping: after[at].charges.pumping }
+    }
+  }
+}
+
+test "a building that's accepted with no tolerance is divided the same with any" (seed: u64) {
+  building = sound_building(seed)
+  for tolerance_percent in 0..=10 {
+    expect divide(Building { ..building, tolerance_percent }) == divide(building)
   }
 }
