@@ -142,3 +142,15 @@ pub fn run_of_bills(seed: u64) -> List<Building> {
 
   bills
 }
+
+// The same bills, each with a tolerance, and with a main meter that often counts too little.
+pub fn run_with_tolerances(seed: u64) -> List<Building> {
+  var bills = run_of_bills(seed), rng = random.new(~seed)
+  for edit bill in bills {
+    bill.tolerance_percent = rng.below(11)
+    bill.main_liters -= bill.main_liters * rng.below(bill.tolerance_percent + 2) / 100
+    if rng.below(4) > 0 and bill.common is :estimated(liters) { bill.common = :metered(liters) }
+  }
+
+  bills
+}

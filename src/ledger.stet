@@ -110,16 +110,19 @@ fn name_only_in(bill: Building, other: Building) -> Text? {
   bill.households.first_where(household => not keys.has(names.key(household.name)))?.name
 }
 
-// The main meter's liters, less the meters that were read.
+// The main meter's liters, less the meters that were read. A bill that's trimmed has none.
 fn room_in(bill: Building) -> Liters fails Mistake {
-  claim if succeeds { result == metering.unexplained(bill) }
+  claim if succeeds { result == max(metering.unexplained(bill), 0) }
 
   metered = bill.metered_liters()
-  if metered > bill.main_liters {
+  if metered <= bill.main_liters { return bill.main_liters - Int(metered) }
+
+  // This is decided before any spreading, which would make an unread meter look as if it was read.
+  if metering.excess_to_trim(bill) == 0 {
     fail Mistake.in_building(:meters_exceed_main(metered, bill.main_liters))
   }
 
-  bill.main_liters - Int(metered)
+  0
 }
 
 // Puts the meter's liters in place of the stretch's estimates, and returns those that don't fit.
@@ -128,7 +131,8 @@ fn spread(stretch: Stretch, edit bills: List<Building>, edit rooms: List<Room>) 
   claim every at, bill in old bills { is_same_bill(bills[at], bill) }
 
   room = stretch.places.sum(place => i128(rooms[place.bill].before_spreading))
-  if stretch.liters > room {
+  tolerance = stretch.places.sum(place => i128(bills[place.bill].tolerance()))
+  if stretch.liters > room + tolerance {
     fail Mistake.stretch_exceeds_room(stretch.name, stretch.liters, Liters(room))
   }
 

@@ -65,6 +65,29 @@ test "a stretch is refused just if it exceeds its periods' room before any sprea
   )
 }
 
+fn tolerant(at: Int, main_liters: Liters, take households: List<Household>) -> Building {
+  Building { ..nth_bill(at, main_liters, households), tolerance_percent: 10 }
+}
+
+test "a stretch may exceed its room by its periods' tolerances, each rounded down" {
+  ledger = ledger_of([tolerant(0, 109, [read_at("A", 0, 9), read_at("B", 0)])])
+  full = tolerant(1, 59, [read_at("A", closing: 18), read_at("B", closing: 165)])
+  expect ledger.with_bill(full).unbilled_liters == 15
+  expect liters_of("B", ledger.with_bill(full)) == [100, 50]
+
+  over = tolerant(1, 59, [read_at("A", closing: 18), read_at("B", closing: 166)])
+  expect ledger.with_bill(over) fails Mistake.stretch_exceeds_room("B", 166, 150)
+}
+
+test "a carried opening counts as a reading for an excess, but the end of a stretch doesn't" {
+  next = tolerant(1, 100, [read_at("A", closing: 104), read_at("B", closing: 0)])
+  all_read = ledger_of([tolerant(0, 100, [read_at("A", 0, 0), read_at("B", 0, 0)]), next])
+  expect liters_of("A", all_read) == [0, 100]
+
+  ledger = ledger_of([tolerant(0, 100, [read_at("A", 0, 0), read_at("B", 0)])])
+  expect ledger.with_bill(next) fails Mistake.in_building(:meters_exceed_main(104, 100))
+}
+
 test "a bill has to start the day after the previous one, with the same households" {
   both: List<Household> = [read_at("A"), read_at("B")]
   ledger = ledger_of([nth_bill(1, 0, both)])

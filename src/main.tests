@@ -565,10 +565,12 @@ fn with_tolerance(bill: Str, percent: Str) -> Text {
   bill.replace(`"main_liters"`, "\"tolerance_percent\": {percent}, \"main_liters\"")
 }
 
-// The flats' meters come to 18,300 liters, and common use's to 2,000. There's no third tier.
+const third_tier = `, {"above_liters": 20000, "price": 600}`
+
+// The flats' meters come to 18,300 liters, and common use's to 2,000.
 fn two_tier_june(main_liters: Int, pumps: Str = "") -> Text {
   small_building(main_liters, [flat(1, 1, 2100), flat(2, 1, 4100), flat(3, 2, 12_100)], pumps)
-    .replace(`, {"above_liters": 20000, "price": 600}`, "")
+    .replace(third_tier, "")
 }
 
 test "meters that are a little over the main one are trimmed to fit" with scenarios {
@@ -669,4 +671,44 @@ test "a tolerance changes nothing that's printed of a bill with no excess" with 
     expect run_command(command, input: with_tolerance(bill, "10"))
       == CommandResult { stdout: run_command(command, input: bill).stdout }
   })
+}
+
+test "openings and histories are carried from readings that weren't trimmed" with scenarios {
+  expected = """
+    Household  Reading             Liters  Water  Common  Leaks  Standing  Pumping  Total  Settled    Due
+    1A         meter                2,000   2.40    0.60   0.12      3.00     0.00   6.12     0.00   6.12
+    2A         meter                4,000   6.00    0.60   0.30      3.00     0.00   9.90     0.00   9.90
+    3A         estimate (history)  12,100  25.44    1.20   0.30      3.00     0.00  29.94     0.00  29.94
+    All                            18,100  33.84    2.40   0.72      9.00     0.00  45.96     0.00  45.96
+
+    Common use was 2,000 liters, and leaks took 300 liters.
+    """
+
+  june = with_tolerance(two_tier_june(20_000), "2")
+  july = bill_for(7, 20_400, [entry(1, closing: 5100), entry(2, closing: 9100), entry(3)])
+    .replace("07-31", "07-30")
+    .replace(third_tier, "")
+  with_tool(() => {
+    expect run_settle([june, with_tolerance(july, "2")]) == printed(expected)
+    expect run_settle([june]).stdout.ends_with("over the main one, and were trimmed to fit.\n")
+    expect run_settle([june], "--json").stdout
+      .contains(`"estimates_were_cut":false,"excess_liters":300,"unbilled_liters":0,`)
+  })
+}
+
+test "a stretch that's within its periods' tolerances leaves liters unbilled" with scenarios {
+  expected = """
+    Household  Reading         Liters  Water  Common  Leaks  Standing  Pumping  Total  Settled    Due
+    1A         meter            2,000   2.40    0.60   0.00      3.00     0.00   6.00    -1.60   4.40
+    2A         meter            4,000   6.00    0.60   0.00      3.00     0.00   9.60    -2.80   6.80
+    3A         meter (spread)  12,000  25.20    1.20   0.00      3.00     0.00  29.40     4.40  33.80
+    All                        18,000  33.60    2.40   0.00      9.00     0.00  45.00     0.00  45.00
+
+    Common use was 2,000 liters, and leaks took 0 liters.
+    Settling left 600 liters unbilled.
+    """
+
+  june = with_tolerance(june_without_3a(20_000).replace(third_tier, ""), "1")
+  july = with_tolerance(july_with_3a(20_000, 25_600).replace(third_tier, ""), "2")
+  with_tool(() => { expect run_settle([june, july]) == printed(expected) })
 }

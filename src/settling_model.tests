@@ -1,8 +1,8 @@
 // A slow, plain version of settling, written from the rules in README.md. It keeps nothing from
 // bill to bill, and like the model that it builds on, it calls none of the library's functions.
 import ./billing { Share, Statement }
-import ./building { Building, History, Household }
-import ./draws { run_of_bills }
+import ./building { Building, History, Household, TolerancePercent }
+import ./draws { run_of_bills, run_with_tolerances }
 import ./model { compared_name }
 import ./settling { Refusal, settle }
 import ./units { Liters }
@@ -83,9 +83,11 @@ fn ends_in_mistake(bills: [Building]) -> Bool {
   last = bills.size - 1
   unspread = carried(bills)
   bills[last].households.any(household => (liters_read(bills, last, household.name) else 0) < 0)
-    or room(unspread[last]) < 0
+    or model.is_too_far_over(unspread[last])
     or stretches(bills).any(stretch => {
-      stretch.liters < 0 or stretch.liters > unspread[stretch.first..stretch.last + 1].sum(room)
+      periods = unspread[stretch.first..stretch.last + 1]
+      stretch.liters < 0
+        or stretch.liters - periods.sum(room) > periods.sum(bill => model.tolerance(bill))
     })
 }
 
@@ -174,12 +176,14 @@ fn check_each_month(bills: [Building]) -> List<Str> {
     ended = stretches(so_far).filter(stretch => stretch.last == last)
     if ended.is_empty() { expect statement.shares.all(share => share.settled == 0) }
 
+    if statement.excess_liters is not none { cases.push("an excess") }
     if statement.unbilled_liters != 0 { cases.push("unbilled liters") }
     if statement.shares.any(share => (share.due else 0) < 0) { cases.push("a negative Due") }
     if ended.size > 0 and statement.estimates_were_cut { cases.push("a cut estimate") }
     if Set.of(ended.map(stretch => stretch.liters)).size < ended.size { cases.push("a tie") }
     for stretch in ended {
       periods = so_far[stretch.first..]
+      if stretch.liters > carried(so_far)[stretch.first..].sum(room) { cases.push("over its room") }
       if periods.size > 3 { cases.push("a long stretch") }
       if periods.all(bill => person_days(bill, stretch.name) == 0) { cases.push("nobody's home") }
     }
@@ -200,4 +204,30 @@ test "so are those of 1,000 fixed lists, which reach each of the rarer cases" {
 
   expect seen.size == 7
   expect seen.filter((_, times) => times < 10).size == 0
+}
+
+test "so are those of bills with tolerances" (seed: u64) {
+  _ = check_each_month(run_with_tolerances(seed))
+}
+
+test "1,000 fixed lists with tolerances reach excesses, and stretches that are over their room" {
+  var seen = Map<Text, Int>()
+  for seed in 0..1000 {
+    for case in check_each_month(run_with_tolerances(u64(seed))) { seen.increment(case) }
+  }
+
+  expect seen.size == 9
+  expect seen.filter((_, times) => times < 10).size == 0
+}
+
+test "a list that's accepted with no tolerances is settled the same with any" (
+  seed: u64,
+  percent: TolerancePercent,
+) {
+  bills = run_of_bills(seed)
+  for count in 1..=bills.size {
+    statement = settle(bills[..count]) catch _ { return }
+    expect settle(bills[..count].map(bill => Building { ..bill, tolerance_percent: percent }))
+      == statement
+  }
 }
