@@ -22,16 +22,17 @@ for number in range(COUNT):
 main_liters = sum(household.get("closing", 30_000) for household in households) + 1_000_000
 pumps = [{"lowest_floor": floor, "highest_floor": FLOORS, "cost": 1_000_003}
          for floor in range(10, FLOORS, 10)]
+building = {
+    "period": {"first": "2026-06-01", "last": "2026-06-30"},
+    "tariff": {"standing_charge": 777_777,
+               "tiers": [{"above_liters": start, "price": price} for start, price in TIERS]},
+    "main_liters": main_liters,
+    "common": {"metered": 1_000_000},
+    "pumps": pumps,
+    "households": households,
+}
 with open("tower.json", "w") as file:
-    json.dump({
-        "period": {"first": "2026-06-01", "last": "2026-06-30"},
-        "tariff": {"standing_charge": 777_777,
-                   "tiers": [{"above_liters": start, "price": price} for start, price in TIERS]},
-        "main_liters": main_liters,
-        "common": {"metered": 1_000_000},
-        "pumps": pumps,
-        "households": households,
-    }, file)
+    json.dump(building, file)
 
 
 def run(*options):
@@ -56,3 +57,21 @@ for share in sorted(shares, key=lambda share: (share["usage"]["liters"], share["
 
 totals = run("--places", "0").splitlines()[COUNT + 1]
 assert totals.startswith("All") and totals.endswith(f" {bill:,}"), totals
+
+# Now every meter is read, and they're nearly a tenth over the main one.
+for household in households:
+    household.update(opening=0, closing=household.get("closing", 0))
+metered = sum(household["closing"] for household in households) + 1_000_000
+excess = metered // 12
+building.update(main_liters=metered - excess, tolerance_percent=10)
+with open("tower.json", "w") as file:
+    json.dump(building, file)
+
+statement = json.loads(run("--json"))
+liters = [share["usage"]["liters"] for share in statement["shares"]]
+assert (statement["excess_liters"], statement["leaked_liters"]) == (excess, 0)
+assert sum(liters) + 1_000_000 == building["main_liters"]
+assert sum(share["total"] for share in statement["shares"]) == statement["bill"]
+
+trims = {household["closing"] - left for household, left in zip(households, liters) if left > 0}
+assert max(trims) - min(trims) <= 1, trims
