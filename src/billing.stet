@@ -78,6 +78,11 @@ pub fn divide(building: Building) -> Statement fails Refusal {
     }
   }
 
+  // The meters are no further over the main one than the tolerance.
+  claim if succeeds {
+    -metering.unexplained(building) <= building.main_liters * building.tolerance_percent / 100
+  }
+
   // The leak charges come to what a repair would have saved.
   claim if succeeds {
     result.shares.sum(share => share.charges.leak)
@@ -92,6 +97,8 @@ pub fn divide(building: Building) -> Statement fails Refusal {
       and result.common_liters == water.common_liters
       and result.leaked_liters == water.leaked_liters
       and result.estimates_were_cut == water.estimates_were_cut
+      and (result.excess_liters else 0) == water.excess_liters
+      and result.excess_liters != 0
   }
 
   claim if succeeds and metering.balance(building) returns water {
@@ -183,7 +190,8 @@ pub spec fn is_sound(share: Share, building: Building) -> Bool {
 pub spec fn less_never_costs_more(a: Share, b: Share) -> Bool {
   if a.usage.floor == b.usage.floor
       and a.usage.person_days == b.usage.person_days
-      and a.usage.liters < b.usage.liters {
+      and (a.usage.liters < b.usage.liters
+        or (a.usage.liters == b.usage.liters and a.usage.trimmed_liters < b.usage.trimmed_liters)) {
     a.total <= b.total
   } else {
     true

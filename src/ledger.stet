@@ -112,6 +112,7 @@ fn name_only_in(bill: Building, other: Building) -> Text? {
 
 // The main meter's liters, less the meters that were read. A bill that's trimmed has none.
 fn room_in(bill: Building) -> Liters fails Mistake {
+  claim succeeds == (metering.unexplained(bill) >= 0 or metering.can_trim(bill))
   claim if succeeds { result == max(metering.unexplained(bill), 0) }
 
   metered = bill.metered_liters()

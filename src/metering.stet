@@ -53,18 +53,29 @@ pub fn balance(building: Building) -> Balance fails Refusal {
 
   claim if succeeds and building.common is :metered(liters) { result.common_liters == liters }
 
+  // Just the excess is trimmed, as evenly as possible, and it leaves no leak.
+  claim if succeeds {
+    result.excess_liters == max(-unexplained(building), 0)
+      and result.usages.sum(usage => usage.trimmed_liters) == result.excess_liters
+      and trimming.is_even(result.usages)
+  }
+
+  claim if succeeds and result.excess_liters == 0 { trimming.is_untrimmed(result.usages) }
+  claim if succeeds and result.excess_liters > 0 { result.leaked_liters == 0 }
+
   // Estimates count as cut just when the main meter has too little water for them.
   claim if succeeds and readings(building) returns usages {
     common = match building.common {
       :metered(liters) | :estimated(liters) => liters
     }
 
-    result.estimates_were_cut == (common + usages.sum(usage => usage.liters) > building.main_liters)
+    result.estimates_were_cut
+      == (common + usages.sum(usage => usage.liters) - result.excess_liters > building.main_liters)
   }
 
   // The same, in terms of the building alone.
   claim if succeeds {
-    result.estimates_were_cut == (all_estimated(building) > unexplained(building))
+    result.estimates_were_cut == (all_estimated(building) > max(unexplained(building), 0))
   }
 
   // Each estimate is from the household's own history or the standard, and all are cut alike.
@@ -82,12 +93,27 @@ pub fn balance(building: Building) -> Balance fails Refusal {
   uncut = readings(building)
   proof totals_agree(uncut, building)
   excess_liters = excess_to_trim(building)
-  water = reconcile(trimming.trim(uncut, excess_liters), building.common, building.main_liters)
+  trimmed = trimming.trim(uncut, excess_liters)
+  prove if excess_liters > 0 {
+    trimmed.sum(usage => if usage.source is :meter { usage.liters } else { 0 })
+        == trimmed.sum(usage => usage.liters)
+      and trimmed.sum(usage => if usage.source is :meter { 0 } else { usage.liters }) == 0
+      and building.households.sum(household => estimate_for(household, building)) == 0
+  }
+
+  prove trimmed.sum(usage => if usage.source is :meter { usage.liters } else { 0 })
+    == building.households.sum(household => reading_of(household)) - excess_liters
+  prove trimmed.sum(usage => if usage.source is :meter { 0 } else { usage.liters })
+    == building.households.sum(household => estimate_for(household, building))
+  water = reconcile(trimmed, building.common, building.main_liters)
   Balance { ..water, excess_liters }
 }
 
 // How far the building's own meters are over the main one, or 0 if that can't be accepted.
 internal fn excess_to_trim(building: Building) -> Liters {
+  claim never panics
+  claim result == if can_trim(building) { -unexplained(building) } else { 0 }
+
   if building.households.any(household => household.opening is none or household.closing is none) {
     return 0
   }
@@ -99,10 +125,19 @@ internal fn excess_to_trim(building: Building) -> Liters {
   if 0 < excess <= building.tolerance() { Int(excess) } else { 0 }
 }
 
-// No meter ran backward, every estimate can be counted, and the meters fit in the main one.
+// No meter ran backward, every estimate can be counted, and the meters fit in the main one or can
+// be trimmed to.
 pub spec fn can_balance(building: Building) -> Bool {
-  unexplained(building) >= 0
+  (unexplained(building) >= 0 or can_trim(building))
     and every household in building.households { is_countable(household, building) }
+}
+
+// There's an excess within the tolerance, every meter was read, and the households have that much.
+pub spec fn can_trim(building: Building) -> Bool {
+  excess = -unexplained(building)
+  0 < excess * 100 <= building.main_liters * building.tolerance_percent
+    and excess <= building.households.sum(household => reading_of(household))
+    and every household in building.households { is_read(household) }
 }
 
 // The refusal is about the meters or an estimate, and what it says of them is true.
@@ -114,8 +149,10 @@ pub spec fn is_justified(refusal: Refusal, building: Building) -> Bool {
     :estimate_too_large(name) => any household in building.households {
       household.name == name and estimate_for(household, building) > Int.max_value()
     }
-    :meters_exceed_main(metered, main) =>
-      main == building.main_liters and metered == main - unexplained(building) and metered > main
+    :meters_exceed_main(metered, main) => main == building.main_liters
+      and metered == main - unexplained(building)
+      and metered > main
+      and not can_trim(building)
     :repeated_name(_) | :pump_serves_nobody(_) | :bill_too_large => false
   }
 }
@@ -159,15 +196,20 @@ pub spec fn all_estimated(building: Building) -> Int {
 }
 
 pub spec fn cut_to_fit(estimate: Int, building: Building) -> Int {
-  room = unexplained(building)
-  total = all_estimated(building)
+  cut_in_proportion(estimate, all_estimated(building), max(unexplained(building), 0))
+}
+
+spec fn cut_in_proportion(estimate: Int, total: Int, room: Int) -> Int {
   if 0 <= room < total { estimate * room / total } else { estimate }
 }
 
 fn readings(building: Building) -> List<Usage> {
   claim succeeds == every household in building.households { is_countable(household, building) }
   claim if fails refusal { is_justified(refusal, building) }
-  claim if succeeds { result.size == building.households.size }
+  claim if succeeds {
+    result.size == building.households.size and trimming.is_untrimmed(result)
+  }
+
   claim if succeeds {
     every at in 0..result.size {
       read_or_estimate(building, at) returns usage and usage == result[at]
@@ -186,7 +228,24 @@ fn readings(building: Building) -> List<Usage> {
 
 // Estimates that come to more than the meters leave unexplained are all cut in proportion.
 fn reconcile(usages: [Usage], common: CommonUse, main_liters: Liters) -> Balance {
+  spec read = usages.sum(usage => if usage.source is :meter { usage.liters } else { 0 })
+    + if common is :metered(liters) { liters } else { 0 }
+  spec wanted = usages.sum(usage => if usage.source is :meter { 0 } else { usage.liters })
+    + if common is :estimated(liters) { liters } else { 0 }
+  spec room = main_liters - read
+
   claim never panics
+  claim if succeeds { result.estimates_were_cut == (wanted > room) }
+  claim if succeeds and common is :estimated(liters) {
+    result.common_liters == cut_in_proportion(liters, wanted, room)
+  }
+
+  claim if succeeds {
+    result.usages.size == usages.size and every at, usage in usages {
+      usage.source is :meter
+        or result.usages[at].liters == cut_in_proportion(usage.liters, wanted, room)
+    }
+  }
 
   (common_metered, common_estimated) = match common {
     :metered(liters) => (liters, 0)
@@ -221,11 +280,12 @@ fn reconcile(usages: [Usage], common: CommonUse, main_liters: Liters) -> Balance
   }
 }
 
-// A meter that was read at both ends of the period is what the household is billed for.
+// A meter that was read at both ends of the period is what the household is billed for, less what's
+// trimmed.
 pub spec fn is_true_to(usage: Usage, household: Household) -> Bool {
   usage.floor == household.floor
     and if household.opening is some(opening) and household.closing is some(closing) {
-      usage.source is :meter and usage.liters == closing - opening
+      usage.source is :meter and usage.liters + usage.trimmed_liters == closing - opening
     } else {
       usage.source == if household.history is none { Source.standard } else { :history }
     }
@@ -314,18 +374,37 @@ pub spec fn only_one_rose(before: [Usage], after: [Usage], heavy: Int, extra: In
     and every at, usage in before { at == heavy or after[at] == usage }
 }
 
-// Water that goes through a household's meter changes no estimate, common use or leak.
+// Whoever has less than `limit` in one list is the same in the other.
+pub spec fn lighter_ones_stay(before: [Usage], after: [Usage], limit: Int) -> Bool {
+  after.size == before.size and every at, usage in before {
+    if usage.liters < limit or after[at].liters < limit { after[at] == usage }
+  }
+}
+
+// Water that goes through a household's meter changes no estimate, common use or leak. If there's
+// an excess, it can only move an odd liter among those that used as much.
 pub proof fn extra_use_stays_put(before: Building, after: Building, heavy: Int, extra: Int) {
   require takes_more(before, after, heavy, extra)
   claim if balance(before) returns was and balance(after) returns now {
     now.common_liters == was.common_liters
       and now.leaked_liters == was.leaked_liters
-      and only_one_rose(was.usages, now.usages, heavy, extra)
+      and now.excess_liters == was.excess_liters
+      and lighter_ones_stay(was.usages, now.usages, was.usages[heavy].liters)
+      and (was.excess_liters > 0 or only_one_rose(was.usages, now.usages, heavy, extra))
   }
 
-  if readings(before) returns a and readings(after) returns b {
+  if readings(before) returns a
+      and readings(after) returns b
+      and balance(before) returns was
+      and balance(after) returns now {
     prove only_one_rose(a, b, heavy, extra)
-    reconciles_alike(a, b, before.common, before.main_liters, after.main_liters, heavy)
+    prove after.households == before.households.with_item_at(heavy, after.households[heavy])
+    prove unexplained(after) == unexplained(before)
+    if was.excess_liters == 0 {
+      reconciles_alike(a, b, before.common, before.main_liters, after.main_liters, heavy)
+    } else {
+      trimming.lighter_trims_stay(a, b, was.usages, now.usages, was.excess_liters, heavy, extra)
+    }
   }
 }
 
@@ -370,19 +449,21 @@ pub spec fn is_still_unread(before: Household, after: Household) -> Bool {
     and after == Household { ..before, opening: after.opening, closing: after.closing }
 }
 
-// Unless estimates were cut, water that only the main meter counted changes nothing but the leak.
+// Unless estimates were cut or meters trimmed, water that only the main meter counted changes
+// nothing but the leak.
 pub proof fn unread_use_is_a_leak(before: Building, after: Building) {
   require takes_more_unread(before, after)
   claim if balance(before) returns was
       and balance(after) returns now
-      and not was.estimates_were_cut {
+      and not was.estimates_were_cut
+      and was.excess_liters == 0 {
     now.common_liters == was.common_liters and now.usages == was.usages
   }
 
   if readings(before) returns a and readings(after) returns b { prove a == b }
 }
 
-// The two differ only in their tariffs and pumps.
+// The two differ only in their tariffs, pumps and tolerances.
 pub spec fn have_same_water(a: Building, b: Building) -> Bool {
   a.main_liters == b.main_liters
     and a.period == b.period

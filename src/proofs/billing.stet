@@ -3,7 +3,9 @@
 part of billing
 
 spec fn comes_before(a: Usage, b: Usage) -> Bool {
-  a.liters < b.liters or (a.liters == b.liters and a.position < b.position)
+  if a.liters != b.liters { return a.liters < b.liters }
+  if a.trimmed_liters != b.trimmed_liters { return a.trimmed_liters < b.trimmed_liters }
+  a.position < b.position
 }
 
 spec fn is_ranked(usages: [Usage]) -> Bool {
@@ -38,7 +40,7 @@ pub proof fn lighter_users_are_unaffected(
     spec ranked_a = lightest_first(a.usages)
     spec ranked_b = lightest_first(b.usages)
     prove was.shares[light].usage == a.usages[light] and now.shares[light].usage == a.usages[light]
-    lighter_ranks_stay(a.usages, b.usages, ranked_a, ranked_b, heavy, extra)
+    lighter_ranks_stay(a.usages, b.usages, ranked_a, ranked_b, heavy)
     same_charge(
       before.tariff,
       a.common_liters,
@@ -53,10 +55,14 @@ pub proof fn lighter_users_are_unaffected(
   }
 }
 
-// Unless estimates were cut, water that no private meter counted changes no consumption charge.
+// Unless estimates were cut or meters trimmed, water that no private meter counted changes no
+// consumption charge.
 pub proof fn unread_use_changes_no_consumption(before: Building, after: Building, at: Int) {
   require metering.takes_more_unread(before, after), 0 <= at < before.households.size
-  claim if divide(before) returns was and divide(after) returns now and not was.estimates_were_cut {
+  claim if divide(before) returns was
+      and divide(after) returns now
+      and not was.estimates_were_cut
+      and was.excess_liters is none {
     now.shares[at].charges.consumption == was.shares[at].charges.consumption
   }
 
@@ -65,10 +71,51 @@ pub proof fn unread_use_changes_no_consumption(before: Building, after: Building
       and divide(after) returns now
       and metering.balance(before) returns a
       and metering.balance(after) returns b
-      and not was.estimates_were_cut {
+      and not was.estimates_were_cut
+      and was.excess_liters is none {
     spec ranked = lightest_first(a.usages)
     prove is_strictly_ranked(ranked)
     prove is_serial(now.shares, before.tariff, b, ranked)
+  }
+}
+
+// Using less never costs more when use is compared by the meters, before any trimming.
+pub proof fn lower_reading_never_costs_more(building: Building, low: Int, high: Int) {
+  require 0 <= low < building.households.size, 0 <= high < building.households.size
+
+  spec a = building.households[low]
+  spec b = building.households[high]
+
+  require metering.is_read(a), metering.is_read(b), a.floor == b.floor
+  require metering.reading_of(a) < metering.reading_of(b)
+
+  claim if divide(building) returns statement
+      and statement.shares[low].usage.person_days == statement.shares[high].usage.person_days {
+    statement.shares[low].total <= statement.shares[high].total
+  }
+
+  if divide(building) returns statement and metering.balance(building) returns water {
+    prove statement.shares[low].usage == water.usages[low]
+      and statement.shares[high].usage == water.usages[high]
+    prove less_never_costs_more(statement.shares[low], statement.shares[high])
+  }
+}
+
+// A building that's accepted with no tolerance is accepted with any, and gets the same statement.
+pub proof fn tolerance_changes_no_answer(before: Building, after: Building) {
+  require before.tolerance_percent == 0, metering.have_same_water(before, after)
+  require after.tariff == before.tariff, after.pumps == before.pumps
+  claim if has_no_mistake(before) { has_no_mistake(after) }
+  claim if divide(before) returns was and divide(after) returns now {
+    now == was and now.excess_liters is none
+  }
+
+  metering.costs_change_no_liters(before, after)
+  if divide(before) returns was and divide(after) returns now {
+    prove was.shares.size == before.households.size and now.shares.size == was.shares.size
+    prove every at in 0..was.shares.size { now.shares[at] == was.shares[at] } by {
+      other_pumps_change_nothing(before, after, at)
+    }
   }
 }
 
@@ -232,9 +279,8 @@ proof fn lighter_ranks_stay(
   ranked_a: [Usage],
   ranked_b: [Usage],
   heavy: Int,
-  extra: Int,
 ) {
-  require metering.only_one_rose(a, b, heavy, extra), extra >= 0
+  require 0 <= heavy < a.size, metering.lighter_ones_stay(a, b, a[heavy].liters)
   require (every at, usage in a { usage.position == at }),
     every at, usage in b { usage.position == at }
   require is_permutation(ranked_a, a),
