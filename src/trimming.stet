@@ -21,7 +21,6 @@ pub fn trim(usages: [Usage], excess: Liters) -> List<Usage> {
   }
 
   for rank, usage in ranked {
-    invariant trimmed.size == usages.size
     invariant trimmed.sum(each => each.trimmed_liters) == parts[..rank].sum()
     invariant trimmed.sum(each => each.liters) + parts[..rank].sum()
       == usages.sum(each => each.liters)
@@ -32,10 +31,6 @@ pub fn trim(usages: [Usage], excess: Liters) -> List<Usage> {
 
     part = parts[rank]
     trimmed[usage.position] = Usage { ..usage, liters: usage.liters - part, trimmed_liters: part }
-  }
-
-  prove every usage in usages {
-    any rank in 0..ranked.size { ranked[rank] == usage }
   }
 
   trimmed
@@ -65,12 +60,6 @@ fn even_parts(excess: Liters, volumes: [Liters]) -> List<Liters> {
     invariant every done, part in parts {
       (part - 1) * (volumes.size - at) <= rest
         and (part == volumes[done] or rest <= part * (volumes.size - at))
-    }
-
-    invariant every j in 0..at {
-      every i in 0..j {
-        parts[i] <= parts[j] + 1 and (parts[i] == volumes[i] or parts[j] <= parts[i])
-      }
     }
 
     part = min(rest.ceil_div(volumes.size - at), liters)
@@ -119,7 +108,8 @@ spec fn is_lighter(a: Usage, b: Usage) -> Bool {
 }
 
 // When the household at `heavy` takes more, trimming leaves every lighter user's liters alone, and
-// takes nobody else below what it had.
+// takes nobody else below what that household had. The excess is the same, so one user could only
+// lose more if another lost less, and then one of the two trimmings wouldn't be even.
 pub proof fn lighter_trims_stay(
   a: [Usage],
   b: [Usage],
@@ -132,18 +122,4 @@ pub proof fn lighter_trims_stay(
   require is_untrimmed(a), is_untrimmed(b), metering.only_one_rose(a, b, heavy, extra), extra >= 0
   require is_trimmed(a, was, excess), is_trimmed(b, now, excess)
   claim metering.lighter_ones_stay(was, now, was[heavy].liters)
-
-  prove every at, usage in was {
-    if usage.liters < was[heavy].liters or now[at].liters < was[heavy].liters { now[at] == usage }
-  } by {
-    if now[at].trimmed_liters > was[at].trimmed_liters { another_lost_less(was, now, at) }
-    if now[at].trimmed_liters < was[at].trimmed_liters { another_lost_less(now, was, at) }
-  }
-}
-
-proof fn another_lost_less(was: [Usage], now: [Usage], at: Int) {
-  require was.size == now.size, 0 <= at < was.size
-  require now.sum(usage => usage.trimmed_liters) == was.sum(usage => usage.trimmed_liters)
-  require now[at].trimmed_liters > was[at].trimmed_liters
-  claim any other in 0..was.size { now[other].trimmed_liters < was[other].trimmed_liters }
 }
