@@ -27,6 +27,7 @@ Divides a tower's rising-rate water bill by serial cost sharing. The lightest us
 | `period` | The `first` and `last` days of the bill, both included. |
 | `tariff` | `tiers`, each with the `above_liters` where it starts and a `price` in coins per 1,000 liters, to four places. An optional `standing_charge`. |
 | `main_liters` | What the utility's meter counted. |
+| `tolerance_percent` | How far the building's own meters may be over the main one, as a percent of `main_liters`. It's a whole number from 0 to 10, and 0 if left out. See [Meters that don't quite agree](#meters-that-dont-quite-agree). |
 | `common` | Optional: `{"metered": 5000}`, or `{"estimated": 5000}` if it has no meter. |
 | `households` | Each has a `name`, a `floor` and `residents`. Optional: its meter's `opening` and `closing` readings, `vacant` periods, and a `history` of `liters` over some earlier `person_days`. |
 | `pumps` | Optional. Each has a `lowest_floor`, a `highest_floor` and a `cost` for the period. |
@@ -46,6 +47,17 @@ A household that lacks either reading is estimated from its person-days, which a
 
 [NOTES.md](NOTES.md) has the finer rules.
 
+## Meters that don't quite agree
+The excess is what the building's own meters, common use's included, come to beyond the main one. The tolerance is `tolerance_percent` of the main meter's liters, rounded down. An excess up to the tolerance is accepted if every household has both readings, entered or carried, and metered common use isn't over the main meter by itself. Any other excess is refused.
+
+Nobody knows whose meter is off, so the excess comes off the households' liters as evenly as possible, with nobody going below zero. Odd liters come off the lightest users first, and in a tie off the one listed first. The bill is then divided as usual, with no leak. Metered common use stays as read, and an estimate for it is cut to nothing.
+
+Say that the main meter has 20,000 liters, common use 2,000, and three households 2,100, 4,100 and 12,100. With a `tolerance_percent` of 2, Liters shows 2,000, 4,000 and 12,000, each still by "meter", and the table and slips end with:
+
+    The meters were 300 liters over the main one, and were trimmed to fit.
+
+In JSON, the statement has `excess_liters`, but only if there's an excess.
+
 ## Settling estimates
 With `--settle`, the input is a JSON list of one building's bills, oldest first, each in the form above. Append one each month. The command prints the last, and assumes that each earlier one was sent as `--settle` printed it then.
 
@@ -60,7 +72,7 @@ In [examples/two_months.json](examples/two_months.json), 3A isn't read in June. 
 
     Common use was 2,000 liters, and leaks took 0 liters.
 
-**Carrying.** Households are matched by name, in any order. An opening that's left out is the previous bill's closing, if there is one. One that's entered starts afresh, as with a new meter: it isn't compared with earlier readings, and open estimates before it are never settled. An unread household with no `history` is estimated from its latest earlier period that had some person-days and both readings, carried or entered.
+**Carrying.** Households are matched by name, in any order. An opening that's left out is the previous bill's closing, if there is one. One that's entered starts afresh, as with a new meter: it isn't compared with earlier readings, and open estimates before it are never settled. An unread household with no `history` is estimated from its latest earlier period that had some person-days and both readings, carried or entered. Openings and histories come from the readings as they were before any trimming.
 
 **Spreading.** A stretch is two or more periods from a known opening to the next closing, with no reading between. Once that closing arrives, the meter's liters replace the stretch's estimates:
 1. Each period gets its part by the household's person-days (by days, if the stretch has none), rounded down, but no more than its room. Room is the main meter's liters, less the meters that were read, common use's included, and liters already spread there.
@@ -74,12 +86,13 @@ Stretches are spread in the order that they end. Those that end together go fewe
 **Refusals.** An empty list is refused. So are these, with the bill's number:
 - a period that doesn't start the day after the previous one ends
 - households that differ from the previous bill's
-- a stretch whose meter ran backward, or counted more than its periods' room before anything was spread
+- a stretch whose meter ran backward, or whose liters exceed its periods' room, before anything was spread, by more than the sum of their tolerances
 - any mistake that a bill can have alone, once readings are carried, or a sum too large to count.
 
 ## Limits
 - Estimates that don't fit in the main meter's water are cut. While they're being cut, more water on the main meter raises them all, and nothing shows who took it. So an unread neighbor who takes more can then raise the others' Water.
 - What an unread household takes beyond its estimate counts as a leak. It leaves the neighbors' Water alone, but raises their Leaks, and so their totals.
+- Meters that count too much can hide a leak. While there's an excess, more water on the main meter alone means less trimming, so it shows in Water and not in Leaks.
 - Without `--settle`, each bill stands alone, and the neighbors don't get back what they paid for an unread household's extra water.
 - When a stretch's water was used is a guess, so overlapping stretches can leave liters unbilled. The one that's spread last goes short, so it can pay less than a neighbor whose meter counted less.
 - Settled goes to the name, whoever lives there now.
@@ -96,6 +109,8 @@ statement = billing.divide(building)
 for share in statement.shares { Console.print("{share.name} pays {share.total} cents") }
 ```
 
+A share's `usage.trimmed_liters` is what was trimmed off its meter. It isn't in the JSON.
+
 `settling.settle` takes a list of `Building`s, and returns the last one's `Statement` or fails with a `settling.Refusal`. It fills in `settled`, `due` and `unbilled_liters`, which `billing.divide` leaves as none. A `ledger.Ledger` has all the bills as they now stand, ready for `billing.divide`.
 
 The parts can be used alone too, such as `serial.charges` and `serial.leak_charges` for the layers, and `metering.balance` for the estimates. [examples/parts.stet](examples/parts.stet) calls each one. `names.key` gives what's compared of a name, and `names.is_blank` says whether a `Household` would refuse it.
@@ -111,23 +126,25 @@ The proofs start at a `Building`, and stop at the `Statement` that `billing.divi
 
 For every building:
 - `divide` ends, and never panics, so nothing overflows and no item is negative. Running out of memory isn't covered.
-- It's refused just if it has a repeated name, a pump that serves nobody, a meter that ran backward, meters that exceed the main one, or a bill or an estimate beyond 2^63 - 1. The mistake that a refusal names is really there. A repeated name is one with the same `names.key` as an earlier one.
+- It's refused just if it has a repeated name, a pump that serves nobody, a meter that ran backward, an excess that the rules above don't accept, or a bill or an estimate beyond 2^63 - 1. The mistake that a refusal names is really there. A repeated name is one with the same `names.key` as an earlier one.
+- If it's accepted with no tolerance, it's accepted with any, and gets exactly the same statement.
 - It's refused if two of its names differ only in invisible characters.
 
 For every building whose bill is divided:
 - `share_of` finds a household's own share by its name, whatever invisible characters are added or left out. Nor do they change what any other name finds.
 - The shares add up to the bill, to the coin. The bill is the tariff's cost of the main meter's water, plus the standing charge and the pumps. Each share is the sum of its items.
-- Of two households on the same floor with the same person-days, the one that used less doesn't pay more in total.
+- Of two households on the same floor with the same person-days, the one that used less doesn't pay more in total. That holds for the liters on the bill, and for what their meters counted before trimming.
 - Leaks, over all households, is the cost of the main meter's liters, less the cost of those liters without the leak.
 - Take any household, and the volume that the building would have used if nobody had used more than it did. If nobody had paid more than it either, Water wouldn't add up to more than that volume costs above common use, nor Leaks to more than the leak would add to that.
-- The households' liters, common use and leaks add up to the main meter, and a meter that was read is billed as read.
+- The households' liters, common use and leaks add up to the main meter, and a meter that was read is billed as read, less what's trimmed.
+- The meters are no further over the main one than the tolerance. Exactly the excess is trimmed and reported, and it leaves no leak. Nobody loses more than a household that has liters left, but for one odd liter off a lighter user, or in a tie off one that's listed earlier.
 - Person-days leave out exactly the vacant days, even if vacancies overlap.
 - An estimate is the person-days at the rate of the household's history, or else at the standard one. If the estimates don't fit in the unexplained water, and only then, all are cut in the same proportion and rounded down.
 - Common use, the standing charge and each pump are divided as the table above says. Each exact share is rounded down, and the odd coins go to those that lost most, with ties settled as NOTES.md says.
 
 For any two bills that are both divided, and differ in just one of these ways:
-- If more water goes through one household's meter and the main one, every lighter user's Water and Leaks stay exactly the same.
-- If no estimate was cut, and more water goes through the main meter alone, to a leak or an unread household, everybody's Water stays exactly the same.
+- If more water goes through one household's meter and the main one, the Water and Leaks of everybody who was billed for fewer liters stay exactly the same.
+- If no estimate was cut and nothing was trimmed, and more water goes through the main meter alone, to a leak or an unread household, everybody's Water stays exactly the same.
 - If tiers change that the building wouldn't have reached, leak included, had nobody used more than some household, then its whole share stays exactly the same. If only the leak would have reached them, its Water and Common do.
 - If pumps that don't serve a household's floor are added, removed or repriced, its whole share stays exactly the same.
 
@@ -146,11 +163,12 @@ Given a stretch's liters, and its periods' person-days and room, the three steps
 ## What's only tested
 - That a household's Water is within rounding of the exact serial share, and its Leaks within rounding of the two parts in the table.
 - That using less never costs more between floors too, if the same pumps serve both.
+- That a heavier user who takes more leaves a lighter meter's Water and Leaks alone even if both were trimmed to nothing.
 - That whitespace, case and how an accent was typed are ignored in a name, and that other differences count. Which characters are invisible or whitespace, and so which names are blank, is tested for every code point.
 - Which openings and histories are carried, which stretches there are, their order and room, that spreading leaves the meters that were read alone, and how many liters are reported as unbilled.
-- Which lists of bills are refused, and for which bill, and that `settle` doesn't panic.
+- Which lists of bills are refused, and for which bill, that tolerances change nothing in a list that's accepted without them, and that `settle` doesn't panic.
 - Reading the JSON and the options, the exit codes, and all that the command prints. The table and the slips of drawn buildings are read back and compared with their statements.
 - That another project can add the library, and that both programs in examples/ print the right answers there.
-- The size of a real run. A script runs the command on 100,000 households, which takes about a second. Another settles ten years of monthly bills for 1,000 households, which takes about as long.
+- The size of a real run. A script runs the command on 100,000 households, with and without an excess, and each run takes under a second. Another settles ten years of monthly bills for 1,000 households, which takes about a second.
 
 The tests also compare whole statements and refusals of drawn buildings with a plain model, [src/model.tests](src/model.tests), which calls none of the library's functions. [src/settling_model.tests](src/settling_model.tests) does the same for drawn lists of bills, month by month.
