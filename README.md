@@ -122,39 +122,43 @@ To use the library in another Stet project, run this there, with the path of thi
 Then write `import water/billing`, and for the other modules, `import water/billing/building` and so on.
 
 ## What's proved
-The proofs start at a `Building`, and stop at the `Statement` that `billing.divide` returns for it, or the share that `share_of` finds there. Those about settling go from a list of them to what `settling.settle` returns.
+The proofs are about the library's `billing.divide`, `share_of` and `settling.settle`. Reading the input and printing the answer are only tested. What a household used means the liters on its bill, so an unread household's water beyond its estimate counts as a leak.
+
+The first three lists are about single bills. With `--settle`, they hold for each bill once its readings are carried and spread, and say nothing of Settled, Due or unbilled liters. So over a whole stretch, using less can cost more, and the meters can be further over the main one than the tolerance.
 
 For every building:
 - `divide` ends, and never panics, so nothing overflows and no item is negative. Running out of memory isn't covered.
-- It's refused just if it has a repeated name, a pump that serves nobody, a meter that ran backward, an excess that the rules above don't accept, or a bill or an estimate beyond 2^63 - 1. The mistake that a refusal names is really there. A repeated name is one with the same `names.key` as an earlier one.
+- It's refused just if it has a repeated name, a pump that serves nobody, a meter that ran backward, an excess that the rules above don't accept, or a bill or an estimate beyond 2^63 - 1. The mistake that a refusal names is really there.
 - If it's accepted with no tolerance, it's accepted with any, and gets exactly the same statement.
-- It's refused if two of its names differ only in invisible characters.
+- Two names that differ only in invisible characters count as a repeated name. The rest of how names are compared is only tested.
 
 For every building whose bill is divided:
-- `share_of` finds a household's own share by its name, whatever invisible characters are added or left out. Nor do they change what any other name finds.
+- `share_of` finds a household's own share by its name. Adding or leaving out invisible characters never changes what a name finds.
 - The shares add up to the bill, to the coin. The bill is the tariff's cost of the main meter's water, plus the standing charge and the pumps. Each share is the sum of its items.
 - Of two households on the same floor with the same person-days, the one that used less doesn't pay more in total. That holds for the liters on the bill, and for what their meters counted before trimming.
-- Leaks, over all households, is the cost of the main meter's liters, less the cost of those liters without the leak.
-- Take any household, and the volume that the building would have used if nobody had used more than it did. If nobody had paid more than it either, Water wouldn't add up to more than that volume costs above common use, nor Leaks to more than the leak would add to that.
+- The households' Leaks add up to exactly what the leak added to the bill.
+- No household pays for tiers that only its heavier neighbors reached. If they all used and paid just what it does, Water would add up to no more than the households' water would then cost, and Leaks to no more than the leak would add.
 - The households' liters, common use and leaks add up to the main meter, and a meter that was read is billed as read, less what's trimmed.
-- The meters are no further over the main one than the tolerance. Exactly the excess is trimmed and reported, and it leaves no leak. Nobody loses more than a household that has liters left, but for one odd liter off a lighter user, or in a tie off one that's listed earlier.
+- The meters that were read are no further over the main one than the tolerance. Exactly the excess is trimmed and reported, and it leaves no leak.
+- Trimming takes the same from every household, or all that it has if that's less. Odd liters come off the lightest users, and in a tie off the one listed first.
 - Person-days leave out exactly the vacant days, even if vacancies overlap.
 - An estimate is the person-days at the rate of the household's history, or else at the standard one. If the estimates don't fit in the unexplained water, and only then, all are cut in the same proportion and rounded down.
 - Common use, the standing charge and each pump are divided as the table above says. Each exact share is rounded down, and the odd coins go to those that lost most, with ties settled as NOTES.md says.
 
 For any two bills that are both divided, and differ in just one of these ways:
-- If more water goes through one household's meter and the main one, the Water and Leaks of everybody who was billed for fewer liters stay exactly the same.
+- If more water goes through one household's meter and the main one, everybody who was billed for fewer liters than it keeps exactly the same Water and Leaks.
 - If no estimate was cut and nothing was trimmed, and more water goes through the main meter alone, to a leak or an unread household, everybody's Water stays exactly the same.
-- If tiers change that the building wouldn't have reached, leak included, had nobody used more than some household, then its whole share stays exactly the same. If only the leak would have reached them, its Water and Common do.
+- If tiers change that only a household's heavier neighbors took the building into, its whole share stays exactly the same. If the leak would have reached those tiers anyway, that holds just for its Water and Common.
 - If pumps that don't serve a household's floor are added, removed or repriced, its whole share stays exactly the same.
 
 For every list of bills that's settled:
 - Due is Total plus Settled. Settled adds up to zero, and Due to the last bill, to the coin.
-- Nothing is settled twice or missed: a household's Due is its shares of all the bills as they're now divided, less its shares as they were divided one bill ago.
-- If no share is marked as spread, everybody's Settled is zero.
+- Nothing is settled twice or missed: a household's Due is how much its shares of all the bills have grown since one bill ago. So its Dues so far add up to those shares, unless an earlier bill was edited.
+- If no stretch ends in a bill, everybody's Settled is zero. The proof takes that to mean that no share is marked as spread, and the marking is only tested.
 - Carrying and spreading change nothing in a bill but its households' readings and histories. Each household's liters, items and total are those that `billing.divide` then gives for the last bill.
+- Given a stretch's liters, and its periods' person-days and room, the three steps of spreading are followed exactly. So no period gets more than its room, and liters are only left over once all are full.
 
-Given a stretch's liters, and its periods' person-days and room, the three steps of spreading are followed exactly. So no period gets more than its room, and liters are only left over once all are full. Finding those numbers, and putting the spread liters into the right bills, is only tested.
+These prove that the money follows the readings, but not that the right readings are carried and spread. A stretch that was overlooked would break none of the proofs. Carrying, finding the stretches and which lists are refused are only tested.
 
 ## What's checked at run time
 - The rules of the input's types, such as that prices never fall, that no amount is negative and that no name is blank, are checked whenever such a value is read or built.
@@ -165,8 +169,11 @@ Given a stretch's liters, and its periods' person-days and room, the three steps
 - That using less never costs more between floors too, if the same pumps serve both.
 - That a heavier user who takes more leaves a lighter meter's Water and Leaks alone even if both were trimmed to nothing.
 - That whitespace, case and how an accent was typed are ignored in a name, and that other differences count. Which characters are invisible or whitespace, and so which names are blank, is tested for every code point.
-- Which openings and histories are carried, which stretches there are, their order and room, that spreading leaves the meters that were read alone, and how many liters are reported as unbilled.
-- Which lists of bills are refused, and for which bill, that tolerances change nothing in a list that's accepted without them, and that `settle` doesn't panic.
+- Which openings and histories are carried, which stretches there are, and their liters, order and room.
+- That spread liters go into the right bills, are marked as spread, and leave the meters that were read alone.
+- The liters that `--settle` reports as common use, leaks, excess and unbilled.
+- Which lists of bills are refused, and for which bill, including the limit that tolerances put on a stretch.
+- That tolerances change nothing in a list that's accepted without them, and that `settle` doesn't panic.
 - Reading the JSON and the options, the exit codes, and all that the command prints. The table and the slips of drawn buildings are read back and compared with their statements.
 - That another project can add the library, and that both programs in examples/ print the right answers there.
 - The size of a real run. A script runs the command on 100,000 households, with and without an excess, and each run takes under a second. Another settles ten years of monthly bills for 1,000 households, which takes about a second.
