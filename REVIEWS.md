@@ -28,3 +28,30 @@ These limits in README.md were tried too, and are as it says:
 - A leak of 300 liters in README.md's trimmed example took 1A's Water from 2.40 to 2.52, and Leaks stayed at 0.
 - Adding 10,000 liters to June's main meter in examples/two_months.json changed 1A's Settled from -4.00 to -9.60, which refunds money that it never paid.
 - Names that differ by a look-alike, such as a non-breaking hyphen for a plain one, are two households.
+
+## 2027-01-08, a second review of the same code (039644d)
+**No bug was found.**
+
+### What was tried
+This one looked where the first didn't: at the library from another project, at known answers, and at a list's life from month to month.
+- The library was added to a new project, where its claims were proved again. On 2,000 drawn lists, `settling.settle` agreed with the command, and with dividing a `Ledger`'s last bill. Bills and statements came back from JSON with the same answers.
+- 2,000 lists were built from exact meters, with one meter at a time left unread (1,506 had a stretch). Everybody's Dues came to just what they'd have paid had every meter been read.
+- Respelling the names from bill to bill, and adding 2^62 to every reading, changed no amount. 20,000 lists with numbers near 2^63 gave no panic.
+- In 200 towers of 1,000, Water and Leaks were from 1 coin under to 4.4 over the exact shares, within what NOTES.md says.
+- Case and accents were compared with Python's for 144,762 characters, and only the Turkish ı differs, as NOTES.md says. A printed name compares equal to the entered one, apart from README.md's exceptions and U+2028 and U+2029, which also print as U+FFFD.
+- Slips in appending a bill by hand, one bill given to `--settle`, nulls, numbers such as 92.000, odd dates, names that look like options, closed streams, and pipes that stall for 70 s.
+- Each of these took under 4 s: ten years of daily bills for 100 households, ten years of monthly ones for 10,000, 160 pumps, 1,000 tiers, 520 vacancies a household, and long Hebrew names.
+
+### For the owner to decide
+These add to the seven above. None breaks a written rule, but each could hurt a resident. "The example" is examples/two_months.json, whose tariff the others use too. Each household has one resident unless it's said otherwise.
+
+8. **Entering a late reading cancels the neighbors' refund, with no warning.** In the example, 3A's June reading of 16,000 turns up after June's slips went out. Whether it's entered as June's closing or as July's opening, everybody's Settled is 0, so 1A and 2A never get back their 4.00 and 5.20. They only get it if the reading is left out.
+9. **Appending two bills before printing loses the first one's settlement.** Add an August to the example, with 11,000 on the main meter and closings of 7,000, 13,000 and 34,500. Settled is 0 for all. Unless July was printed by `--settle` while it was the last, the same 9.20 is never refunded, and nothing shows it.
+10. **A list can't gain or rename an apartment, and starting a new one drops what's open.** Adding 4A to the example's July, or renaming 3A, is refused. July as a list of its own is accepted, but the refund is gone, and all three households are estimated although each has a closing. The same goes for deleting old bills to keep the file short.
+11. **A new tenant pays for the last one's water.** June has 34,000 liters and July 5,000. B uses 4,000 a month. A isn't read in June, changes hands, and shows 31,000 at the end of July. The new tenant's Total is 5.70, and their Due is 59.40. README.md gives this limit, but the slip doesn't say what Settled is for.
+12. **One day at home is enough for a carried history.** In June (9,000 liters), A is vacant from the 2nd and shows 1,000, and B and C use 4,000 each. In July (12,000), C uses 4,000 and the others aren't read. A's rate of 1,000 a day gets both estimates cut, so A is billed for 7,058 liters and the steady B for 941, until they're read.
+13. **One stretch can turn estimated common use into a leak that isn't there.** June has 12,000 liters and July 24,000, and common use is rightly estimated at 6,000 in each. B, with three residents, uses 4,000 a month. A uses 2,000 and 14,000, and isn't read in June. Spreading takes nearly all of June's common water, and July's slips report a leak of 5,869 liters, with 7.04 in B's Leaks. The Dues so far move by only 0.64, but somebody may go looking for the leak.
+14. **A `Ledger`'s `bills` look like input, but can't be settled again.** A caller that saves the example's `bills` and appends an August carries 3A's spread 15,500 as its opening, in place of 31,500. With a closing of 34,500 it's billed for 19,000 liters and not 3,000, "by meter". That's accepted if the main meter has the water (28,000 was tried), and refused otherwise. README.md only offers them for `billing.divide`, but doesn't warn of this.
+15. **One liter can carry a whole pump.** A pump that costs 18.00 serves two empty apartments, whose meters show 1 liter and 0. The first pays all 18.00. With 0 and 0 they'd share it.
+
+Two smaller things: `--for 1A --for 1B` prints only 1B's slip, and `--for` with `--json` gives no sign that a "meter" reading was trimmed.
