@@ -712,3 +712,45 @@ test "a stretch that's within its periods' tolerances leaves liters unbilled" wi
   july = with_tolerance(july_with_3a(20_000, 25_600).replace(third_tier, ""), "2")
   with_tool(() => { expect run_settle([june, july]) == printed(expected) })
 }
+
+// The same flat, with one resident.
+fn lone_entry(floor: Int, opening: Int? = none, closing: Int? = none) -> Text {
+  entry(floor, opening, closing).replace(`"residents":2`, `"residents":1`)
+}
+
+test "an opening that repeats the last known reading still settles the estimate" with scenarios {
+  expected = """
+    Household  Reading         Liters  Water  Common  Leaks  Standing  Pumping  Total  Settled    Due
+    1A         meter            2,000   2.40    0.80   8.72      3.00     0.00  14.92     1.20  16.12
+    2A         meter            4,000   6.00    0.80  16.94      3.00     0.00  26.74     3.90  30.64
+    3A         meter (spread)   3,100   3.84    0.80  13.70      3.00     0.00  21.34    -5.10  16.24
+    All                         9,100  12.24    2.40  39.36      9.00     0.00  63.00     0.00  63.00
+
+    Common use was 2,000 liters, and leaks took 11,900 liters.
+    """
+
+  bills = [
+    bill_for(6, 23_000, [entry(1, 1000, 3000), entry(2, 1000, 5000), lone_entry(3, 1000)]),
+    bill_for(7, 23_000, [
+      entry(1, closing: 5000),
+      entry(2, closing: 9000),
+      lone_entry(3, 1000, 7100),
+    ]),
+  ]
+
+  with_tool(() => { expect run_settle(bills) == printed(expected) })
+}
+
+test "a higher opening after a missed reading is refused, with what to do" with scenarios {
+  july = bill_for(7, 23_500, [
+    entry(1, closing: 5000),
+    entry(2, closing: 9000),
+    entry(3, 16_000, 31_500),
+  ])
+  with_tool(() => {
+    expect run_settle([june_without_3a(23_000), july]) == refusal(
+      "bill 2: 3A has no closing in the previous bill, and its opening is above its last known "
+        + "reading of 1000, so leave the opening out, and the estimates will get settled"
+    )
+  })
+}
