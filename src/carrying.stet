@@ -38,6 +38,21 @@ pub fn Meters.carry(edit self, edit bill: Building, at: Size) -> List<Stretch> f
 }
 
 fn Meter.carry(edit self, edit household: Household, place: Place, period: Period) -> Stretch? {
+  spec open = old @since
+  spec known = old @reading
+  spec is_new_meter =
+    (old household).opening is some(opening) and known is some(last) and opening < last
+
+  // Unless the meter is new, estimates stay open until a closing settles them all, and none of the
+  // meter's liters is billed as this period's own as well.
+  claim if succeeds and open.size > 0 and known is some(last) and not is_new_meter {
+    household.opening is none and if household.closing is some(closing) {
+      result is some(stretch) and stretch.places == open + [place] and stretch.liters == closing - last
+    } else {
+      @since == open + [place] and @reading == known
+    }
+  }
+
   if household.opening is some(entered) { _ = @start_from(entered) }
   if @since.is_empty() { household.opening = @reading }
   if household.history is none { household.history = @history }

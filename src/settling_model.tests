@@ -1,5 +1,7 @@
 // A slow, plain version of settling, written from the rules in README.md. It keeps nothing from
 // bill to bill, and like the model that it builds on, it calls none of the library's functions.
+import json
+import random
 import ./billing { Share, Statement }
 import ./building { Building, History, Household, TolerancePercent }
 import ./draws { run_of_bills, run_with_tolerances }
@@ -14,8 +16,23 @@ fn position_in(bill: Building, name: Str) -> Int {
 
 fn entry(bill: Building, name: Str) -> Household { bill.households[position_in(bill, name)] }
 
+// The latest reading in the bills before `at`.
+fn last_known(bills: [Building], at: Int, name: Str) -> Int? {
+  bills[..at].filter_map(bill => entry(bill, name).closing else entry(bill, name).opening).last()
+}
+
 fn opening(bills: [Building], at: Int, name: Str) -> Int? {
-  entry(bills[at], name).opening else entry(try bills.get(at - 1), name).closing
+  if entry(bills[at], name).opening is some(entered) and last_known(bills, at, name) != entered {
+    return entered
+  }
+
+  entry(try bills.get(at - 1), name).closing
+}
+
+// How far an opening that's entered after a missed reading is above the last known one.
+fn rise_after_gap(bills: [Building], at: Int, name: Str) -> Int? {
+  if entry(try bills.get(at - 1), name).closing is not none { return none }
+  (try entry(bills[at], name).opening) - (try last_known(bills, at, name))
 }
 
 fn liters_read(bills: [Building], at: Int, name: Str) -> Int? {
@@ -83,6 +100,9 @@ fn ends_in_mistake(bills: [Building]) -> Bool {
   last = bills.size - 1
   unspread = carried(bills)
   bills[last].households.any(household => (liters_read(bills, last, household.name) else 0) < 0)
+    or bills[last].households.any(
+      household => (rise_after_gap(bills, last, household.name) else 0) > 0
+    )
     or model.is_too_far_over(unspread[last])
     or stretches(bills).any(stretch => {
       periods = unspread[stretch.first..stretch.last + 1]
@@ -155,6 +175,11 @@ fn check_each_month(bills: [Building]) -> List<Str> {
   var sent = List<Statement>(), cases = List<Str>()
   for last in 0..bills.size {
     so_far = bills[..last + 1]
+    for household in bills[last].households {
+      rise = rise_after_gap(so_far, last, household.name) else continue
+      cases.push(["a lower opening", "an equal opening", "a higher opening"][rise.sign() + 1])
+    }
+
     if ends_in_mistake(so_far) {
       expect settle(so_far) fails Refusal.in_bill(at, _) and at == last
       expect settle(bills) fails Refusal.in_bill(at, _) and at == last
@@ -202,7 +227,7 @@ test "so are those of 1,000 fixed lists, which reach each of the rarer cases" {
     for case in check_each_month(run_of_bills(u64(seed))) { seen.increment(case) }
   }
 
-  expect seen.size == 7
+  expect seen.size == 10
   expect seen.filter((_, times) => times < 10).size == 0
 }
 
@@ -216,7 +241,7 @@ test "1,000 fixed lists with tolerances reach excesses, and stretches that are o
     for case in check_each_month(run_with_tolerances(u64(seed))) { seen.increment(case) }
   }
 
-  expect seen.size == 9
+  expect seen.size == 12
   expect seen.filter((_, times) => times < 10).size == 0
 }
 
@@ -230,4 +255,23 @@ test "a list that's accepted with no tolerances is settled the same with any" (
     expect settle(bills[..count].map(bill => Building { ..bill, tolerance_percent: percent }))
       == statement
   }
+}
+
+// The statement, or the words of the refusal.
+fn answer(bills: [Building]) -> Text {
+  json.encode(settle(bills) catch refusal { return "{refusal}" })
+}
+
+test "repeating last known readings as openings is the same as leaving them out" (seed: u64) {
+  bills = run_with_tolerances(seed)
+  var retyped = copy bills, rng = random.new(seed)
+  for at, edit bill in retyped {
+    for edit household in bill.households {
+      if household.opening is none and rng.below(2) == 0 {
+        household.opening = last_known(bills, at, household.name).map(reading => Liters(reading))
+      }
+    }
+  }
+
+  for count in 1..=bills.size { expect answer(retyped[..count]) == answer(bills[..count]) }
 }
