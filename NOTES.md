@@ -19,6 +19,7 @@
 13. If no stretch ends in a bill, everybody's Settled is zero.
 14. Whatever is accepted with no tolerance gets exactly the same answer with any tolerance.
 15. No bill is accepted whose meters are further over the main one than its tolerance.
+16. Repeating my last known reading as my opening gives exactly the same answer as leaving it out.
 
 With `--settle`, rules 1 to 8 are about each bill as it's divided, with spread liters counted as read, and not about a whole stretch, Settled or Due. In a bill that's trimmed, rules 2, 3 and 7 hold whether use is compared by the meters or by the trimmed liters.
 
@@ -42,6 +43,7 @@ With `--settle`, rules 1 to 8 are about each bill as it's divided, with spread l
 - In the table and on a slip, a name's invisible direction marks are left out, and a control character or a direction override, embedding or isolate shows as U+FFFD.
 - These are refused: a tariff whose price falls, a meter that ran backward, private meters that add up to more than the main one (common use's included) and can't be trimmed, a `tolerance_percent` that isn't a whole number from 0 to 10, a pump that serves nobody, a blank name, a name that's listed twice, an unknown JSON field, and a bill or an estimate beyond 2^63 - 1.
 - A history that's entered counts for its own bill only. One that's carried outlasts a new meter, and never comes from spread liters.
+- A household's last known reading is its latest closing or entered opening, whichever came later.
 - A closing with no known opening before it settles nothing, but is the next bill's opening.
 - An estimate for common use takes no room, so spread liters can cut it.
 - Spread liters aren't a pair of readings. So a bill in which a stretch ends is refused for any excess, and no bill in a stretch is ever trimmed.

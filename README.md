@@ -72,7 +72,12 @@ In [examples/two_months.json](examples/two_months.json), 3A isn't read in June. 
 
     Common use was 2,000 liters, and leaks took 0 liters.
 
-**Carrying.** Households are matched by name, in any order. An opening that's left out is the previous bill's closing, if there is one. One that's entered starts afresh, as with a new meter: it isn't compared with earlier readings, and open estimates before it are never settled. An unread household with no `history` is estimated from its latest earlier period that had some person-days and both readings, carried or entered. Openings and histories come from the readings as they were before any trimming.
+**Carrying.** Households are matched by name, in any order. An opening that's left out is the previous bill's closing, if there is one. An unread household with no `history` is estimated from its latest earlier period that had some person-days and both readings, carried or entered. Openings and histories come from the readings as they were before any trimming.
+
+**An opening that's entered** starts afresh, unless the household has no closing in the previous bill, and has an earlier reading. It's then compared with that last known reading:
+- If it's equal, it's treated as left out.
+- If it's higher, it's refused. Leave it out, so that the estimates get settled.
+- If it's lower, it's a new meter, and the open estimates before it are never settled.
 
 **Spreading.** A stretch is two or more periods from a known opening to the next closing, with no reading between. Once that closing arrives, the meter's liters replace the stretch's estimates:
 1. Each period gets its part by the household's person-days (by days, if the stretch has none), rounded down, but no more than its room. Room is the main meter's liters, less the meters that were read, common use's included, and liters already spread there.
@@ -86,6 +91,7 @@ Stretches are spread in the order that they end. Those that end together go fewe
 **Refusals.** An empty list is refused. So are these, with the bill's number:
 - a period that doesn't start the day after the previous one ends
 - households that differ from the previous bill's
+- an opening above the last known reading, after a bill with no closing
 - a stretch whose meter ran backward, or whose liters exceed its periods' room, before anything was spread, by more than the sum of their tolerances
 - any mistake that a bill can have alone, once readings are carried, or a sum too large to count.
 
@@ -95,6 +101,7 @@ Stretches are spread in the order that they end. Those that end together go fewe
 - Meters that count too much can hide a leak. While there's an excess, more water on the main meter alone means less trimming, so it shows in Water and not in Leaks.
 - Without `--settle`, each bill stands alone, and the neighbors don't get back what they paid for an unread household's extra water.
 - When a stretch's water was used is a guess, so overlapping stretches can leave liters unbilled. The one that's spread last goes short, so it can pay less than a neighbor whose meter counted less.
+- After a missed reading, a higher opening could be a late reading, a guess or a new meter, and nothing shows which. So all three are refused, although leaving out a new meter's opening bills the gap between the two meters as water. A new meter that starts just at the last known reading is taken for the old one.
 - Settled goes to the name, whoever lives there now.
 - Once the bills so far add up to more than 2^63 - 1 coins, `--settle` has to check each one's Dues too, which can take half a minute for ten years of 1,000 households.
 - `--settle` keeps no record of what was sent. If you edit an earlier bill, the difference that the edit makes to it is never settled.

@@ -1,6 +1,7 @@
 // Carries readings and histories from bill to bill, and finds the stretches that end.
 
-import ./building { Building, History, Household, Refusal, is_same_bill }
+import ./building { Building, History, Household, is_same_bill }
+import ./ledger { Mistake }
 import ./names
 import ./period { Period }
 import ./units { Liters }
@@ -24,7 +25,7 @@ pub fn Meters.new() -> Meters { Meters { by_key: Map() } }
 
 // Fills in the openings and histories that the bill at `at` leaves out, and returns the stretches
 // that end in it, in its order. No name may be listed twice.
-pub fn Meters.carry(edit self, edit bill: Building, at: Size) -> List<Stretch> fails Refusal {
+pub fn Meters.carry(edit self, edit bill: Building, at: Size) -> List<Stretch> fails Mistake {
   claim is_same_bill(bill, old bill)
 
   var ended = List<Stretch>()
@@ -46,11 +47,21 @@ fn Meter.carry(edit self, edit household: Household, place: Place, period: Perio
   // Unless the meter is new, estimates stay open until a closing settles them all, and none of the
   // meter's liters is billed as this period's own as well.
   claim if succeeds and open.size > 0 and known is some(last) and not is_new_meter {
-    household.opening is none and if household.closing is some(closing) {
-      result is some(stretch) and stretch.places == open + [place] and stretch.liters == closing - last
-    } else {
-      @since == open + [place] and @reading == known
-    }
+    household.opening is none
+      and if household.closing is some(closing) {
+        result is some(stretch)
+          and stretch.places == open + [place]
+          and stretch.liters == closing - last
+      } else {
+        @since == open + [place] and @reading == known
+      }
+  }
+
+  // After a missed reading, only a lower opening shows that the meter is new. A higher one could as
+  // well be a late reading or a guess, and starting from it would lose the settlement.
+  if not @since.is_empty() and @reading is some(last) and household.opening is some(entered) {
+    if entered > last { fail Mistake.opening_too_high(household.name, last) }
+    if entered == last { household.opening = none }
   }
 
   if household.opening is some(entered) { _ = @start_from(entered) }
@@ -62,7 +73,8 @@ fn Meter.carry(edit self, edit household: Household, place: Place, period: Perio
   known_opening = @reading
   places = @start_from(closing)
   opening = try known_opening
-  liters = Liters.of(closing - opening) else fail Refusal.meter_ran_backward(household.name)
+  liters =
+    Liters.of(closing - opening) else fail Mistake.in_building(:meter_ran_backward(household.name))
   if places.size > 1 { return Stretch { name: household.name, liters, places } }
 
   person_days = household.person_days(period)

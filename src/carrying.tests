@@ -42,12 +42,27 @@ test "a stretch runs from the last known reading to the next closing" {
   expect households.all(household => household.opening is none)
 }
 
-test "an entered opening isn't compared with earlier readings, and drops the open periods" {
+test "an opening below the last known reading is a new meter's, and drops the open periods" {
   (household, ended) = carry_alone([read_at("A", 900), read_at("A"), read_at("A", 5, 8)])
   expect (household.opening, ended) == (5, [])
 
   (_, later) = carry_alone([read_at("A", 900), read_at("A", 5), read_at("A", closing: 8)])
   expect later.map(stretch => (stretch.liters, stretch.places.size)) == [(3, 2)]
+}
+
+test "after missed readings, an opening that's the last known one is left out, and a higher refused" {
+  open: List<Household> = [read_at("A", 0, 900), read_at("A"), read_at("A", 900)]
+  expect carry_alone(open).0.opening is none
+
+  (_, ended) = carry_alone(open + [read_at("A", 900, 950)])
+  expect ended.map(stretch => (stretch.liters, stretch.places.size)) == [(50, 3)]
+  expect carry_alone(open + [read_at("A", 901)]) fails Mistake.opening_too_high("A", 900)
+}
+
+test "any opening starts afresh after a closing, or if no reading is known" {
+  previous = each(read_at("A", 0, 900), read_at("A"))
+  (household, ended) = carry_alone([previous, read_at("A", 901, 950)])
+  expect (household.opening, ended) == (901, [])
 }
 
 test "a history is from the latest period with both readings and somebody at home" {
@@ -71,6 +86,8 @@ test "an entered history counts for its own bill only" {
 
 test "a meter can't run backward from a carried opening, or over a stretch" {
   lower = read_at("A", closing: 9)
-  expect carry_alone([read_at("A", 0, 10), lower]) fails Refusal.meter_ran_backward("A")
-  expect carry_alone([read_at("A", 10), lower]) fails Refusal.meter_ran_backward("A")
+  expect carry_alone([read_at("A", 0, 10), lower]) fails Mistake.in_building(
+    :meter_ran_backward("A")
+  )
+  expect carry_alone([read_at("A", 10), lower]) fails Mistake.in_building(:meter_ran_backward("A"))
 }

@@ -32,6 +32,7 @@ pub type Mistake =
   | period_out_of_step
   | household_added(name: Text)
   | household_missing(name: Text)
+  | opening_too_high(household: Text, last_known: Liters)
   | stretch_exceeds_room(household: Text, liters: Liters, room: Liters)
   | sum_too_large
 
@@ -42,6 +43,9 @@ pub Mistake is Shown {
       :period_out_of_step => "its period doesn't start the day after the previous one ends"
       :household_added(name) => "{name} isn't in the previous bill"
       :household_missing(name) => "{name} is in the previous bill, but not in this one"
+      :opening_too_high(name, last_known) =>
+        "{name} has no closing in the previous bill, and its opening is above its last known "
+          + "reading of {last_known}, so leave the opening out, and the estimates will get settled"
       :stretch_exceeds_room(name, liters, room) =>
         "{name}'s meter counted {liters} liters since it was last read, "
           + "but those periods have room for only {room}"
@@ -69,7 +73,7 @@ pub fn Ledger.with_bill(take self, entered: Building) -> Ledger fails Mistake {
 
   at = @bills.size
   var bill = copy entered
-  ended = @meters.carry(edit bill, at) catch refusal { fail Mistake.in_building(refusal) }
+  ended = @meters.carry(edit bill, at)
   room = room_in(bill)
   @bills.push(bill)
   @rooms.push(Room { before_spreading: room, left: room })
