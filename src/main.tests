@@ -754,3 +754,43 @@ test "a higher opening after a missed reading is refused, with what to do" with 
     )
   })
 }
+
+// A bill with 20,000 liters on the main meter, a tolerance and no common use.
+fn tolerant_bill(month: Int, percent: Int, households: [Text]) -> Text {
+  with_tolerance(bill_for(month, 20_000, households), "{percent}")
+    .replace(`, "common": {"metered": 2000}`, "")
+}
+
+test "an empty flat that wasn't read doesn't turn the tolerance off" with scenarios {
+  expected = """
+    Household  Reading              Liters  Water  Common  Leaks  Standing  Pumping  Total
+    1A         estimate (standard)       0   0.00    0.00   0.00      3.00     0.00   3.00
+    2A         meter                 8,000  13.20    0.00   0.00      3.00     0.00  16.20
+    3A         meter                12,000  22.80    0.00   0.00      3.00     0.00  25.80
+    All                             20,000  36.00    0.00   0.00      9.00     0.00  45.00
+
+    Common use was 0 liters, and leaks took 0 liters.
+    The meters were 300 liters over the main one, and were trimmed to fit.
+    """
+
+  empty = entry(1, 0).replace(`"residents":1`, `"residents":0`)
+  bill = tolerant_bill(6, 2, [empty, entry(2, 0, 8150), lone_entry(3, 0, 12_150)])
+  with_tool(() => { expect run_command("-", input: bill) == printed(expected) })
+}
+
+test "nor does a stretch that ends in the bill" with scenarios {
+  bills = [
+    tolerant_bill(6, 2, [entry(1, 0), entry(2, 0, 7000), entry(3, 0, 12_000)]),
+    tolerant_bill(7, 2, [
+      entry(1, closing: 1000),
+      entry(2, closing: 15_150),
+      entry(3, closing: 24_150),
+    ]),
+  ]
+
+  with_tool(() => {
+    statement = json.decode<billing.Statement>(run_settle(bills, "--json").stdout)
+    expect statement.shares.map(share => share.usage.liters) == [0, 8000, 12_000]
+    expect (statement.excess_liters, statement.unbilled_liters) == (300, 0)
+  })
+}
