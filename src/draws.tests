@@ -60,6 +60,18 @@ pub fn building_with_excess(seed: u64) -> Building {
   Building { ..building, main_liters, tolerance_percent: percent }
 }
 
+// Adds up to three households that lack a reading, anywhere in the list.
+pub fn with_unread(take building: Building, seed: u64) -> Building {
+  var rng = random.new(seed)
+  for number in 0..=rng.below(3) {
+    var unread = household(edit rng, "unread {number}", 40)
+    if rng.below(2) == 0 { unread.opening = none } else { unread.closing = none }
+    building.households.insert(rng.below(building.households.size + 1), unread)
+  }
+
+  building
+}
+
 pub fn metered_liters(household: Household) -> Int? {
   (try household.closing) - (try household.opening)
 }

@@ -63,6 +63,14 @@ pub fn balance(building: Building) -> Balance fails Refusal {
   claim if succeeds and result.excess_liters == 0 { trimming.is_untrimmed(result.usages) }
   claim if succeeds and result.excess_liters > 0 { result.leaked_liters == 0 }
 
+  // An excess leaves nothing for a household that wasn't read, and none of it counts as theirs.
+  claim if succeeds and result.excess_liters > 0 {
+    every at, household in building.households {
+      is_read(household)
+        or (result.usages[at].liters == 0 and result.usages[at].trimmed_liters == 0)
+    }
+  }
+
   // Estimates count as cut just when the main meter has too little water for them.
   claim if succeeds and readings(building) returns usages {
     common = match building.common {
@@ -132,12 +140,11 @@ pub spec fn can_balance(building: Building) -> Bool {
     and every household in building.households { is_countable(household, building) }
 }
 
-// There's an excess within the tolerance, every meter was read, and the households have that much.
+// There's an excess within the tolerance, and the meters that were read have that much.
 pub spec fn can_trim(building: Building) -> Bool {
   excess = -unexplained(building)
   0 < excess * 100 <= building.main_liters * building.tolerance_percent
     and excess <= building.households.sum(household => reading_of(household))
-    and every household in building.households { is_read(household) }
 }
 
 // The refusal is about the meters or an estimate, and what it says of them is true.

@@ -2,7 +2,7 @@
 // library's functions, so that a slip in one of those can't hide in both.
 import ./billing { Charges, Share, Statement, divide }
 import ./building { Building, Household, Pump }
-import ./draws { building_with_excess, metered_liters, sound_building }
+import ./draws { building_with_excess, metered_liters, sound_building, with_unread }
 import ./metering { Source, Usage }
 import ./period { Period }
 import ./tariff { Tariff }
@@ -60,13 +60,12 @@ pub fn tolerance(building: Building) -> i128 {
   i128(building.main_liters) * building.tolerance_percent / 100
 }
 
-fn excess(building: Building) -> i128 { max(all_metered(building) - building.main_liters, 0) }
+pub fn excess(building: Building) -> i128 { max(all_metered(building) - building.main_liters, 0) }
 
 pub fn is_too_far_over(building: Building) -> Bool {
   read = building.households.filter_map(household => metered_liters(household))
   excess(building) > 0
     and (excess(building) > tolerance(building)
-      or read.size < building.households.size
       or excess(building) > read.sum(liters => i128(liters)))
 }
 
@@ -96,7 +95,8 @@ fn water_of(building: Building) -> Water {
     :estimated(liters) => (liters, false)
   }
 
-  trimmed = trims(uncut.map(((liters, _)) => liters), excess(building))
+  counted = building.households.map(household => i128(metered_liters(household) else 0))
+  trimmed = trims(counted, excess(building))
   room = max(building.main_liters - all_metered(building), 0)
   wanted = uncut.sum(((liters, _)) => liters) + common - all_metered(building)
   was_cut = wanted > room
@@ -248,6 +248,11 @@ test "so do 3,000 fixed ones, which reach each of the finer rules" {
 
 test "so does a building with an excess" (seed: u64) {
   building = building_with_excess(seed)
+  expect divide(building) == statement_of(building)
+}
+
+test "so does one with an excess and some households that weren't read" (seed: u64) {
+  building = with_unread(building_with_excess(seed), seed)
   expect divide(building) == statement_of(building)
 }
 

@@ -2,7 +2,7 @@
 // coins and cut estimates are common.
 import ./billing { Share, Statement, divide }
 import ./building { Building, CommonUse, History, Household, Pump }
-import ./draws { building_with_excess, metered_liters, sound_building }
+import ./draws { building_with_excess, metered_liters, sound_building, with_unread }
 import ./samples { TierStep, june, metered, rising_tariff, three_tiers, tower }
 import ./tariff { Price, Tariff, Tier }
 
@@ -285,6 +285,17 @@ test "in a trimmed bill, taking more leaves the Water and Leaks of lighter meter
       expect after[at].charges
         == billing.Charges { ..share.charges, pumping: after[at].charges.pumping }
     }
+  }
+}
+
+test "households that weren't read neither get an excess refused nor change its trimming" (
+  seed: u64,
+) {
+  building = building_with_excess(seed)
+  statement = divide(with_unread(building, seed))
+  for alone in divide(building).shares {
+    share = statement.share_of(alone.name) else panic("it's still listed")
+    expect share.usage.liters == alone.usage.liters
   }
 }
 

@@ -93,7 +93,9 @@ fn stretches(bills: [Building]) -> List<Stretch> {
   found.sorted_by(stretch => (stretch.last, stretch.liters, stretch.position))
 }
 
-fn room(bill: Building) -> Int { Int(bill.main_liters - model.all_metered(bill)) }
+fn room(bill: Building) -> Int { Int(max(bill.main_liters - model.all_metered(bill), 0)) }
+
+fn tolerance_left(bill: Building) -> Int { Int(model.tolerance(bill) - model.excess(bill)) }
 
 // Says whether the last bill has a mistake that `run_of_bills` can draw, if no earlier one has.
 fn ends_in_mistake(bills: [Building]) -> Bool {
@@ -106,8 +108,7 @@ fn ends_in_mistake(bills: [Building]) -> Bool {
     or model.is_too_far_over(unspread[last])
     or stretches(bills).any(stretch => {
       periods = unspread[stretch.first..stretch.last + 1]
-      stretch.liters < 0
-        or stretch.liters - periods.sum(room) > periods.sum(bill => model.tolerance(bill))
+      stretch.liters < 0 or stretch.liters > periods.sum(room) + periods.sum(tolerance_left)
     })
 }
 
@@ -209,6 +210,10 @@ fn check_each_month(bills: [Building]) -> List<Str> {
     for stretch in ended {
       periods = so_far[stretch.first..]
       if stretch.liters > carried(so_far)[stretch.first..].sum(room) { cases.push("over its room") }
+      if carried(so_far)[stretch.first..].any(bill => model.excess(bill) > 0) {
+        cases.push("a stretch through an excess")
+      }
+
       if periods.size > 3 { cases.push("a long stretch") }
       if periods.all(bill => person_days(bill, stretch.name) == 0) { cases.push("nobody's home") }
     }
@@ -241,7 +246,7 @@ test "1,000 fixed lists with tolerances reach excesses, and stretches that are o
     for case in check_each_month(run_with_tolerances(u64(seed))) { seen.increment(case) }
   }
 
-  expect seen.size == 12
+  expect seen.size == 13
   expect seen.filter((_, times) => times < 10).size == 0
 }
 
