@@ -1,7 +1,7 @@
 # Notes
 
 ## Open questions
-1. What if metered common use alone is over the main meter, but within the tolerance? The households then have fewer liters than the excess, and common use stays as read, so nothing could make the liters or the shares add up (rules 1 and 5). Such a bill is still refused. Common use could be trimmed instead.
+None.
 
 ## Rules that must always hold
 1. Our shares add up to the building's bill, to the smallest coin.
@@ -18,10 +18,10 @@
 12. Nothing is settled twice or missed: my Dues so far add up to my shares of those bills as they're now divided.
 13. If no stretch ends in a bill, everybody's Settled is zero.
 14. Whatever is accepted with no tolerance gets exactly the same answer with any tolerance.
-15. No bill is accepted whose meters are further over the main one than its tolerance.
+15. No bill is accepted whose meters are further over the main one than its tolerance. The exception is that overlapping stretches may be further over it together, since each is judged as if nothing had been spread.
 16. Repeating my last known reading as my opening gives exactly the same answer as leaving it out.
 
-With `--settle`, rules 1 to 8 are about each bill as it's divided, with spread liters counted as read, and not about a whole stretch, Settled or Due. In a bill that's trimmed, rules 2, 3 and 7 hold whether use is compared by the meters or by the trimmed liters.
+With `--settle`, rules 1 to 8 are about each bill as it's divided, with spread liters counted as read, and not about a whole stretch, Settled or Due. In a bill that's trimmed, rules 2, 3 and 7 hold whether use is compared by the meters or by the trimmed liters, and for rule 3 an unread household's estimate counts as cut, even if it was 0.
 
 ## Other rules
 - Layers are per household, so a "heavier user" is one that used more liters. Sizes count only toward estimates and common use.
@@ -30,8 +30,9 @@ With `--settle`, rules 1 to 8 are about each bill as it's divided, with spread l
 - A leak charge's two parts are rounded down as one, and heavier users pick up the odd coins in the same way. The heaviest also takes the rounding of the bill itself, so up to one coin more. Leak charges can thus differ by a few coins even when all the water has one price.
 - The other items are each split to within a coin of the exact share, and so is each pump. In a tie, the heavier user gets the odd coin.
 - Of two households that used exactly the same, the one that's listed later gets any odd coins. If both were trimmed to nothing, the one whose meter counted more gets them, since rule 2 needs that.
+- Metered common use is never trimmed, so if it's over the main meter by itself, the bill is refused at any tolerance.
 - Nobody is trimmed below zero. What a household's liters can't cover comes off the others, as evenly as possible.
-- An estimate of 0 for common use isn't said to be cut, even in a bill that's trimmed.
+- An estimate of 0, for a household or for common use, isn't said to be cut, even in a bill that's trimmed.
 - An estimate from a history is rounded to the nearest liter, with half a liter going up.
 - An estimate never depends on what the neighbors used, apart from this: estimates (including one for common use) that come to more than the meters leave unexplained are all cut in proportion, and the few liters lost to rounding count as a leak.
 - What an unread household uses beyond its estimate can't be told from a leak, and is shared as one. Rule 4 counts it as a leak too.
@@ -46,7 +47,6 @@ With `--settle`, rules 1 to 8 are about each bill as it's divided, with spread l
 - A household's last known reading is its latest closing or entered opening, whichever came later.
 - A closing with no known opening before it settles nothing, but is the next bill's opening.
 - An estimate for common use takes no room, so spread liters can cut it.
-- Spread liters aren't a pair of readings. So a bill in which a stretch ends is refused for any excess, and no bill in a stretch is ever trimmed.
-- Each stretch may exceed its room by all of its periods' tolerances, whatever other stretches share those periods. Each tolerance is rounded down before they're added.
+- Each period's tolerance is rounded down before a stretch's are added. The room that a refused stretch is said to have leaves them out.
 - A list is refused for the first bill that has a mistake, or that would have been refused when it was the last. A mistake in the JSON or in a field's own rules comes before those.
 - The sums that can be too large to count are a bill's unbilled liters and a household's Settled or Due, if they don't fit in a signed 64-bit number.

@@ -48,9 +48,9 @@ A household that lacks either reading is estimated from its person-days, which a
 [NOTES.md](NOTES.md) has the finer rules.
 
 ## Meters that don't quite agree
-The excess is what the building's own meters, common use's included, come to beyond the main one. The tolerance is `tolerance_percent` of the main meter's liters, rounded down. An excess up to the tolerance is accepted if every household has both readings, entered or carried, and metered common use isn't over the main meter by itself. Any other excess is refused.
+The excess is what the building's own meters, common use's included, come to beyond the main one. The tolerance is `tolerance_percent` of the main meter's liters, rounded down. An excess up to the tolerance is accepted, whoever was read, unless metered common use is over the main meter by itself. Any other excess is refused.
 
-Nobody knows whose meter is off, so the excess comes off the households' liters as evenly as possible, with nobody going below zero. Odd liters come off the lightest users first, and in a tie off the one listed first. The bill is then divided as usual, with no leak. Metered common use stays as read, and an estimate for it is cut to nothing.
+Every estimate is cut to nothing, common use's included. Nobody knows whose meter is off, so the excess comes off the households' liters as evenly as possible, with nobody going below zero. Odd liters come off the lightest users first, and in a tie off the one listed first. The bill is then divided as usual, with no leak. Metered common use stays as read.
 
 Say that the main meter has 20,000 liters, common use 2,000, and three households 2,100, 4,100 and 12,100. With a `tolerance_percent` of 2, Liters shows 2,000, 4,000 and 12,000, each still by "meter", and the table and slips end with:
 
@@ -80,7 +80,7 @@ In [examples/two_months.json](examples/two_months.json), 3A isn't read in June. 
 - If it's lower, it's a new meter, and the open estimates before it are never settled.
 
 **Spreading.** A stretch is two or more periods from a known opening to the next closing, with no reading between. Once that closing arrives, the meter's liters replace the stretch's estimates:
-1. Each period gets its part by the household's person-days (by days, if the stretch has none), rounded down, but no more than its room. Room is the main meter's liters, less the meters that were read, common use's included, and liters already spread there.
+1. Each period gets its part by the household's person-days (by days, if the stretch has none), rounded down, but no more than its room. Room is the main meter's liters, less the meters that were read, common use's included, and liters already spread there. A bill that has an excess has no room, and that much less tolerance left.
 2. The rest goes to the stretch's periods, oldest first, as far as they have room.
 3. What still doesn't fit is unbilled. The table and slips of the bill that ends the stretch say how much.
 
@@ -92,13 +92,13 @@ Stretches are spread in the order that they end. Those that end together go fewe
 - a period that doesn't start the day after the previous one ends
 - households that differ from the previous bill's
 - an opening above the last known reading, after a bill with no closing
-- a stretch whose meter ran backward, or whose liters exceed its periods' room, before anything was spread, by more than the sum of their tolerances
+- a stretch whose meter ran backward, or whose liters are more than its periods' room and tolerance left, both counted as if nothing had ever been spread
 - any mistake that a bill can have alone, once readings are carried, or a sum too large to count.
 
 ## Limits
 - Estimates that don't fit in the main meter's water are cut. While they're being cut, more water on the main meter raises them all, and nothing shows who took it. So an unread neighbor who takes more can then raise the others' Water.
 - What an unread household takes beyond its estimate counts as a leak. It leaves the neighbors' Water alone, but raises their Leaks, and so their totals.
-- Meters that count too much can hide a leak. While there's an excess, more water on the main meter alone means less trimming, so it shows in Water and not in Leaks.
+- Meters that count too much can hide a leak. While there's an excess, more water on the main meter alone means less trimming, so it shows in Water and not in Leaks. That goes for an unread household's water too, and it pays no Water in such a bill unless `--settle` later spreads its liters there.
 - Without `--settle`, each bill stands alone, and the neighbors don't get back what they paid for an unread household's extra water.
 - When a stretch's water was used is a guess, so overlapping stretches can leave liters unbilled. The one that's spread last goes short, so it can pay less than a neighbor whose meter counted less.
 - After a missed reading, a higher opening could be a late reading, a guess or a new meter, and nothing shows which. So all three are refused, although leaving out a new meter's opening bills the gap between the two meters as water. A new meter that starts just at the last known reading is taken for the old one.

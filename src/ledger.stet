@@ -18,13 +18,14 @@ pub type Ledger {
   pub readonly spread_positions: List<Size> = [],
   pub readonly unbilled_liters: Liters = 0,
 
-  rooms: List<Room> = [],  // One for each bill.
+  unexplained: List<Unexplained> = [],  // One for each bill.
   meters: Meters = Meters.new(),
 }
   // Nobody who was billed is missing from the last bill.
   claim every bill in @bills { lists_all_of(@bills[@bills.size - 1], bill) }
 
-data Room { before_spreading: Liters, left: Liters }
+// A bill's main meter, less the meters that were read. Above 0 it's room, and below it's an excess.
+data Unexplained { before_spreading: Int, left: Int }
 
 // Why a bill can't follow the earlier ones.
 pub type Mistake =
@@ -74,14 +75,14 @@ pub fn Ledger.with_bill(take self, entered: Building) -> Ledger fails Mistake {
   at = @bills.size
   var bill = copy entered
   ended = @meters.carry(edit bill, at)
-  room = room_in(bill)
+  liters = unexplained_in(bill)
   @bills.push(bill)
-  @rooms.push(Room { before_spreading: room, left: room })
+  @unexplained.push(Unexplained { before_spreading: liters, left: liters })
 
   // The sort is stable, so stretches with the same liters stay in the bill's order.
   var unbilled: i128 = 0
   for stretch in ended.sorted_by(stretch => stretch.liters) {
-    unbilled += spread(stretch, edit @bills, edit @rooms)
+    unbilled += spread(stretch, edit @bills, edit @unexplained)
   }
 
   // This comes after the spreading, since an estimate that it replaces can't be a mistake.
@@ -114,29 +115,33 @@ fn name_only_in(bill: Building, other: Building) -> Text? {
   bill.households.first_where(household => not keys.has(names.key(household.name)))?.name
 }
 
-// The main meter's liters, less the meters that were read. A bill that's trimmed has none.
-fn room_in(bill: Building) -> Liters fails Mistake {
+// Refuses an excess that can't be trimmed.
+fn unexplained_in(bill: Building) -> Int fails Mistake {
   claim succeeds == (metering.unexplained(bill) >= 0 or metering.can_trim(bill))
-  claim if succeeds { result == max(metering.unexplained(bill), 0) }
+  claim if succeeds { result == metering.unexplained(bill) }
 
   metered = bill.metered_liters()
-  if metered <= bill.main_liters { return bill.main_liters - Int(metered) }
-
-  // This is decided before any spreading, which would make an unread meter look as if it was read.
-  if metering.excess_to_trim(bill) == 0 {
+  if metered > bill.main_liters and metering.excess_to_trim(bill) == 0 {
     fail Mistake.in_building(:meters_exceed_main(metered, bill.main_liters))
   }
 
-  0
+  Int(bill.main_liters - metered)
 }
 
 // Puts the meter's liters in place of the stretch's estimates, and returns those that don't fit.
-fn spread(stretch: Stretch, edit bills: List<Building>, edit rooms: List<Room>) -> Liters {
+fn spread(
+  stretch: Stretch,
+  edit bills: List<Building>,
+  edit unexplained: List<Unexplained>,
+) -> Liters {
   claim bills.size == (old bills).size
   claim every at, bill in old bills { is_same_bill(bills[at], bill) }
 
-  room = stretch.places.sum(place => i128(rooms[place.bill].before_spreading))
-  tolerance = stretch.places.sum(place => i128(bills[place.bill].tolerance()))
+  room = stretch.places.sum(place => i128(max(unexplained[place.bill].before_spreading, 0)))
+  tolerance = stretch.places.sum(place => {
+    i128(tolerance_left(bills[place.bill], unexplained[place.bill].before_spreading))
+  })
+
   if stretch.liters > room + tolerance {
     fail Mistake.stretch_exceeds_room(stretch.name, stretch.liters, Liters(room))
   }
@@ -146,17 +151,22 @@ fn spread(stretch: Stretch, edit bills: List<Building>, edit rooms: List<Room>) 
     Span {
       person_days: bills[place.bill].households[place.position].person_days(period),
       days: period.occupied_days([]),
-      room: rooms[place.bill].left,
+      room: max(unexplained[place.bill].left, 0),
     }
   })
 
   parts = spreading.spread(stretch.liters, spans)
   for at, place in stretch.places {
-    rooms[place.bill].left -= parts[at]
+    unexplained[place.bill].left -= parts[at]
     edit household = bills[place.bill].households[place.position]
     household.opening = 0
     household.closing = parts[at]
   }
 
   stretch.liters - parts.sum()
+}
+
+// The bill's tolerance, less any excess.
+fn tolerance_left(bill: Building, unexplained: Int) -> Liters {
+  bill.tolerance() + min(unexplained, 0)
 }

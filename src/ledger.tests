@@ -79,13 +79,25 @@ test "a stretch may exceed its room by its periods' tolerances, each rounded dow
   expect ledger.with_bill(over) fails Mistake.stretch_exceeds_room("B", 166, 150)
 }
 
-test "a carried opening counts as a reading for an excess, but the end of a stretch doesn't" {
+test "a carried opening counts as a reading for an excess, and a stretch may end in one" {
   next = tolerant(1, 100, [read_at("A", closing: 104), read_at("B", closing: 0)])
   all_read = ledger_of([tolerant(0, 100, [read_at("A", 0, 0), read_at("B", 0, 0)]), next])
   expect liters_of("A", all_read) == [0, 100]
 
   ledger = ledger_of([tolerant(0, 100, [read_at("A", 0, 0), read_at("B", 0)])])
-  expect ledger.with_bill(next) fails Mistake.in_building(:meters_exceed_main(104, 100))
+  expect liters_of("A", ledger.with_bill(next)) == [0, 100]
+  expect ledger.with_bill(Building { ..next, tolerance_percent: 3 }) fails Mistake.in_building(
+    :meters_exceed_main(104, 100)
+  )
+}
+
+test "a bill that has an excess gives a stretch no room, and that much less tolerance" {
+  ledger = ledger_of([tolerant(0, 100, [read_at("A", 0, 104), read_at("B", 0)])])
+  full = tolerant(1, 100, [read_at("A", closing: 184), read_at("B", closing: 36)])
+  expect ledger.with_bill(full) succeeds
+
+  over = tolerant(1, 100, [read_at("A", closing: 184), read_at("B", closing: 37)])
+  expect ledger.with_bill(over) fails Mistake.stretch_exceeds_room("B", 37, 20)
 }
 
 test "a bill has to start the day after the previous one, with the same households" {

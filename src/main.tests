@@ -639,10 +639,24 @@ test "JSON has the excess, and a liter more than the tolerance is refused" with 
   })
 }
 
-test "an excess is refused if a household wasn't read" with scenarios {
+test "an excess cuts an unread household's estimate to nothing" with scenarios {
+  expected = """
+    Household  Reading              Liters  Water  Common  Leaks  Standing  Pumping  Total
+    1A         estimate (standard)       0   0.00    0.60   0.00      3.00     0.00   3.60
+    2A         meter                 6,050   9.72    0.60   0.00      3.00     0.00  13.32
+    3A         meter                11,950  23.88    1.20   0.00      3.00     0.00  28.08
+    All                             18,000  33.60    2.40   0.00      9.00     0.00  45.00
+
+    Common use was 2,000 liters, and leaks took 0 liters.
+    The estimates were cut to fit the main meter.
+    The meters were 300 liters over the main one, and were trimmed to fit.
+    """
+
   bill = small_building(20_000, [entry(1, 1000), flat(2, 1, 6200), flat(3, 2, 12_100)])
+    .replace(third_tier, "")
   with_tool(() => {
-    expect run_command("-", input: with_tolerance(bill, "10")) == refusal(
+    expect run_command("-", input: with_tolerance(bill, "10")) == printed(expected)
+    expect run_command("-", input: with_tolerance(bill, "1")) == refusal(
       "the building's own meters add up to 20300 liters, but the main meter has only 20000"
     )
   })

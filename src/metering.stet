@@ -101,30 +101,17 @@ pub fn balance(building: Building) -> Balance fails Refusal {
   uncut = readings(building)
   proof totals_agree(uncut, building)
   excess_liters = excess_to_trim(building)
-  trimmed = trimming.trim(uncut, excess_liters)
-  prove if excess_liters > 0 {
-    trimmed.sum(usage => if usage.source is :meter { usage.liters } else { 0 })
-        == trimmed.sum(usage => usage.liters)
-      and trimmed.sum(usage => if usage.source is :meter { 0 } else { usage.liters }) == 0
-      and building.households.sum(household => estimate_for(household, building)) == 0
-  }
-
-  prove trimmed.sum(usage => if usage.source is :meter { usage.liters } else { 0 })
-    == building.households.sum(household => reading_of(household)) - excess_liters
-  prove trimmed.sum(usage => if usage.source is :meter { 0 } else { usage.liters })
-    == building.households.sum(household => estimate_for(household, building))
-  water = reconcile(trimmed, building.common, building.main_liters)
-  Balance { ..water, excess_liters }
+  water = reconcile(uncut, building.common, building.main_liters, excess_liters)
+  prove uncut.sum(usage => usage.liters)
+    == uncut.sum(usage => if usage.source is :meter { usage.liters } else { 0 })
+      + uncut.sum(usage => if usage.source is :meter { 0 } else { usage.liters })
+  Balance { ..water, usages: trimming.trim(water.usages, excess_liters), excess_liters }
 }
 
 // How far the building's own meters are over the main one, or 0 if that can't be accepted.
 internal fn excess_to_trim(building: Building) -> Liters {
   claim never panics
   claim result == if can_trim(building) { -unexplained(building) } else { 0 }
-
-  if building.households.any(household => household.opening is none or household.closing is none) {
-    return 0
-  }
 
   // Common use stays as read, so even trimming every household to nothing wouldn't make this fit.
   if building.common is :metered(liters) and liters > building.main_liters { return 0 }
@@ -233,16 +220,23 @@ fn readings(building: Building) -> List<Usage> {
   usages
 }
 
-// Estimates that come to more than the meters leave unexplained are all cut in proportion.
-fn reconcile(usages: [Usage], common: CommonUse, main_liters: Liters) -> Balance {
+// Estimates that come to more than the meters leave unexplained are all cut in proportion. The
+// meters may be over the main one by `excess`, which is left for the caller to trim.
+fn reconcile(usages: [Usage], common: CommonUse, main_liters: Liters, excess: Liters) -> Balance {
   spec read = usages.sum(usage => if usage.source is :meter { usage.liters } else { 0 })
     + if common is :metered(liters) { liters } else { 0 }
   spec wanted = usages.sum(usage => if usage.source is :meter { 0 } else { usage.liters })
     + if common is :estimated(liters) { liters } else { 0 }
-  spec room = main_liters - read
+  spec room = max(main_liters - read, 0)
 
   claim never panics
+  claim if succeeds and trimming.is_untrimmed(usages) { trimming.is_untrimmed(result.usages) }
   claim if succeeds { result.estimates_were_cut == (wanted > room) }
+  claim if succeeds {
+    result.common_liters + result.leaked_liters + result.usages.sum(usage => usage.liters)
+      == read + room
+  }
+
   claim if succeeds and common is :estimated(liters) {
     result.common_liters == cut_in_proportion(liters, wanted, room)
   }
@@ -263,9 +257,9 @@ fn reconcile(usages: [Usage], common: CommonUse, main_liters: Liters) -> Balance
     + common_metered
   estimated = usages.sum(usage => if usage.source is :meter { 0 } else { i128(usage.liters) })
     + common_estimated
-  if metered > main_liters { fail Refusal.meters_exceed_main(metered, main_liters) }
+  if metered - excess > main_liters { fail Refusal.meters_exceed_main(metered, main_liters) }
 
-  unexplained = main_liters - Int(metered)
+  unexplained = Liters(max(main_liters - metered, 0))
   fitted = usages.map(usage => {
     if usage.source is :meter {
       usage
@@ -274,14 +268,17 @@ fn reconcile(usages: [Usage], common: CommonUse, main_liters: Liters) -> Balance
     }
   })
 
-  common_liters = common_metered + fit(common_estimated, estimated, unexplained)
-  prove common_liters + fitted.sum(usage => usage.liters) <= main_liters by {
+  common_fitted = fit(common_estimated, estimated, unexplained)
+  prove common_fitted + fitted.sum(usage => if usage.source is :meter { 0 } else { usage.liters })
+      <= unexplained by {
     if estimated > unexplained { cuts_fit(usages, fitted, estimated, unexplained) }
   }
 
   Balance {
-    common_liters,
-    leaked_liters: main_liters - common_liters - fitted.sum(usage => usage.liters),
+    common_liters: common_metered + common_fitted,
+    leaked_liters: unexplained
+      - common_fitted
+      - fitted.sum(usage => if usage.source is :meter { 0 } else { usage.liters }),
     usages: fitted,
     estimates_were_cut: estimated > unexplained,
   }
@@ -341,13 +338,13 @@ fn fit(estimate: Liters, total: i128, room: Liters) -> Liters {
 proof fn cuts_fit(usages: [Usage], fitted: [Usage], total: Int, room: Int) {
   require fitted.size == usages.size, total > 0, room >= 0
   require every at, usage in usages {
-    fitted[at].liters
-      == if usage.source is :meter { usage.liters } else { usage.liters * room / total }
+    fitted[at].source == usage.source
+      and (usage.source is :meter or fitted[at].liters == usage.liters * room / total)
   }
 
-  spec metered = usages.sum(usage => if usage.source is :meter { usage.liters } else { 0 })
   spec estimated = usages.sum(usage => if usage.source is :meter { 0 } else { usage.liters })
-  claim (fitted.sum(usage => usage.liters) - metered) * total <= estimated * room
+  claim fitted.sum(usage => if usage.source is :meter { 0 } else { usage.liters }) * total
+    <= estimated * room
 
   if usages.size > 0 {
     cuts_fit(usages[..usages.size - 1], fitted[..usages.size - 1], total, room)
@@ -407,10 +404,20 @@ pub proof fn extra_use_stays_put(before: Building, after: Building, heavy: Int, 
     prove only_one_rose(a, b, heavy, extra)
     prove after.households == before.households.with_item_at(heavy, after.households[heavy])
     prove unexplained(after) == unexplained(before)
-    if was.excess_liters == 0 {
-      reconciles_alike(a, b, before.common, before.main_liters, after.main_liters, heavy)
-    } else {
-      trimming.lighter_trims_stay(a, b, was.usages, now.usages, was.excess_liters, heavy, extra)
+    spec excess = was.excess_liters
+    reconciles_alike(a, b, before.common, before.main_liters, after.main_liters, excess, heavy)
+    if excess > 0
+        and reconcile(a, before.common, before.main_liters, excess) returns cut_a
+        and reconcile(b, before.common, after.main_liters, excess) returns cut_b {
+      totals_agree(a, before)
+      totals_agree(b, after)
+      prove excess <= cut_a.usages.sum(usage => usage.liters)
+      prove excess <= cut_b.usages.sum(usage => usage.liters)
+      prove was.usages == trimming.trim(cut_a.usages, excess)
+      prove now.usages == trimming.trim(cut_b.usages, excess)
+      trimming.lighter_trims_stay(
+        cut_a.usages, cut_b.usages, was.usages, now.usages, excess, heavy, extra,
+      )
     }
   }
 }
@@ -421,12 +428,14 @@ proof fn reconciles_alike(
   common: CommonUse,
   main_a: Liters,
   main_b: Liters,
+  excess: Liters,
   heavy: Int,
 ) {
   require only_one_rose(a, b, heavy, main_b - main_a),
     a[heavy].source is :meter,
     b[heavy].source is :meter
-  claim if reconcile(a, common, main_a) returns was and reconcile(b, common, main_b) returns now {
+  claim if reconcile(a, common, main_a, excess) returns was
+      and reconcile(b, common, main_b, excess) returns now {
     now.common_liters == was.common_liters
       and now.leaked_liters == was.leaked_liters
       and only_one_rose(was.usages, now.usages, heavy, main_b - main_a)

@@ -67,11 +67,16 @@ test "an excess leaves nothing for an estimate of common use" {
   expect water.estimates_were_cut == (estimate > 0)
 }
 
-test "an excess is refused if a household lacks either reading, even one that's empty" {
-  empty = unread("b", 0)
-  other = each(empty, Household { ..empty, opening: 5 }, Household { ..empty, closing: 5 })
-  building = tolerant(1000, :metered(0), [metered("a", 1001), other])
-  expect balance(building) fails Refusal.meters_exceed_main(1001, 1000)
+test "an excess leaves nothing for a household that lacks either reading" {
+  home = unread("b", each(0, 1))
+  other = each(home, Household { ..home, opening: 5 }, Household { ..home, closing: 5 })
+  water = balance(tolerant(1000, :metered(0), [metered("a", 1001), other]))
+  expect (water.liters(), water.excess_liters, water.leaked_liters) == ([1000, 0], 1, 0)
+  expect water.estimates_were_cut == (home.residents > 0)
+  expect balance(tolerant(1000, :metered(0), [
+    metered("a", 1021),
+    other,
+  ])) fails Refusal.meters_exceed_main(1021, 1000)
 }
 
 test "an excess is refused if the households don't have that many liters" {
