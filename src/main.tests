@@ -808,3 +808,54 @@ test "nor does a stretch that ends in the bill" with scenarios {
     expect (statement.excess_liters, statement.unbilled_liters) == (300, 0)
   })
 }
+
+test "an unread household shares an excess with its neighbors, once it's read" with scenarios {
+  expected = """
+    Household  Reading         Liters  Water  Common  Leaks  Standing  Pumping  Total  Settled    Due
+    1A         meter (spread)   2,800   3.36    0.00   0.00      3.00     0.00   6.36     1.44   7.80
+    2A         meter            2,600   3.12    0.00   0.00      3.00     0.00   6.12    -0.72   5.40
+    3A         meter           14,600  29.52    0.00   0.00      3.00     0.00  32.52    -0.72  31.80
+    All                        20,000  36.00    0.00   0.00      9.00     0.00  45.00     0.00  45.00
+
+    Common use was 0 liters, and leaks took 0 liters.
+    The meters were 1,200 liters over the main one, and were trimmed to fit.
+    """
+
+  bills = [
+    tolerant_bill(6, 9, [entry(1, 0), entry(2, 0, 3000), lone_entry(3, 0, 15_000)]),
+    tolerant_bill(7, 9, [
+      entry(1, closing: 7000),
+      entry(2, closing: 6000),
+      lone_entry(3, closing: 30_000),
+    ]),
+  ]
+
+  with_tool(() => { expect run_settle(bills) == printed(expected) })
+}
+
+test "a stretch takes the tolerance that excesses have left, and not a liter more" with scenarios {
+  expected = `{"bill":4500,"common_liters":0,"leaked_liters":0,"estimates_were_cut":false,`
+    + `"excess_liters":600,"unbilled_liters":0,"shares":[{"name":"1A",`
+    + `"usage":{"position":0,"floor":1,"person_days":31,"liters":100,"source":"spread"},`
+    + `"charges":{"consumption":12,"common":0,"leak":0,"standing":300,"pumping":0},`
+    + `"total":312,"settled":12,"due":324},{"name":"2A",`
+    + `"usage":{"position":1,"floor":2,"person_days":31,"liters":7950,"source":"meter"},`
+    + `"charges":{"consumption":1314,"common":0,"leak":0,"standing":300,"pumping":0},`
+    + `"total":1614,"settled":-6,"due":1608},{"name":"3A",`
+    + `"usage":{"position":2,"floor":3,"person_days":31,"liters":11950,"source":"meter"},`
+    + `"charges":{"consumption":2274,"common":0,"leak":0,"standing":300,"pumping":0},`
+    + `"total":2574,"settled":-6,"due":2568}]}`
+  june = tolerant_bill(6, 3, [entry(1, 0), entry(2, 0, 8150), lone_entry(3, 0, 12_150)])
+  july = tolerant_bill(7, 3, [
+    entry(1, closing: 600),
+    entry(2, closing: 16_300),
+    lone_entry(3, closing: 24_300),
+  ])
+  with_tool(() => {
+    expect run_settle([june, july], "--json") == printed(expected)
+    expect run_settle([june, july.replace(":600", ":601")]) == refusal(
+      "bill 2: 1A's meter counted 601 liters since it was last read, "
+        + "but those periods have room for only 0"
+    )
+  })
+}
