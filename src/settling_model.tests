@@ -4,7 +4,8 @@ import json
 import random
 import ./billing { Share, Statement }
 import ./building { Building, History, Household, TolerancePercent }
-import ./draws { run_of_bills, run_with_tolerances }
+import ./draws { metered_liters, run_of_bills, run_with_tolerances }
+import ./ledger { Ledger }
 import ./model { compared_name }
 import ./settling { Refusal, settle }
 import ./units { Liters }
@@ -130,6 +131,10 @@ fn divided(bills: [Building]) -> (List<Statement>, Int) {
       parts[at] = min(parts[at] + stretch.liters - parts.sum(), room(bill))
     }
 
+    for at, bill in periods {
+      parts[at] += min(stretch.liters - parts.sum(), tolerance_left(bill))
+    }
+
     if stretch.last == bills.size - 1 { unbilled += stretch.liters - parts.sum() }
     for at, bill in periods {
       spread[stretch.first + at].households[position_in(bill, stretch.name)] = Household {
@@ -204,6 +209,10 @@ fn check_each_month(bills: [Building]) -> List<Str> {
 
     if statement.excess_liters is not none { cases.push("an excess") }
     if statement.unbilled_liters != 0 { cases.push("unbilled liters") }
+    if statement.excess_liters is not none and room(carried(so_far)[last]) > 0 {
+      cases.push("an excess of spread liters")
+    }
+
     if statement.shares.any(share => (share.due else 0) < 0) { cases.push("a negative Due") }
     if ended.size > 0 and statement.estimates_were_cut { cases.push("a cut estimate") }
     if Set.of(ended.map(stretch => stretch.liters)).size < ended.size { cases.push("a tie") }
@@ -246,7 +255,7 @@ test "1,000 fixed lists with tolerances reach excesses, and stretches that are o
     for case in check_each_month(run_with_tolerances(u64(seed))) { seen.increment(case) }
   }
 
-  expect seen.size == 13
+  expect seen.size == 14
   expect seen.filter((_, times) => times < 10).size == 0
 }
 
@@ -279,4 +288,28 @@ test "repeating last known readings as openings is the same as leaving them out"
   }
 
   for count in 1..=bills.size { expect answer(retyped[..count]) == answer(bills[..count]) }
+}
+
+test "a stretch's liters are billed, unless its periods have no room or tolerance left" (
+  seed: u64,
+) {
+  bills = run_with_tolerances(seed)
+  var ledger = Ledger.new()
+  for last, bill in bills {
+    if ends_in_mistake(bills[..last + 1]) { return }
+    ledger = ledger.with_bill(bill)
+
+    var unbilled = 0
+    for stretch in stretches(bills[..last + 1]).filter(stretch => stretch.last == last) {
+      periods = ledger.bills[stretch.first..]
+      placed =
+        periods.sum(period => metered_liters(entry(period, stretch.name)) else panic("it's spread"))
+      expect placed <= stretch.liters
+      expect periods.all(period => tolerance_left(period) >= 0)
+      if placed < stretch.liters { expect periods.sum(room) + periods.sum(tolerance_left) == 0 }
+      unbilled += stretch.liters - placed
+    }
+
+    expect ledger.unbilled_liters == unbilled
+  }
 }
