@@ -17,9 +17,10 @@ None.
 11. Settled adds up to zero, so Due adds up to this bill, to the coin.
 12. Nothing is settled twice or missed: my Dues so far add up to my shares of those bills as they're now divided.
 13. If no stretch ends in a bill, everybody's Settled is zero.
-14. Whatever is accepted with no tolerance gets exactly the same answer with any tolerance.
+14. Whatever is accepted with no tolerance, and never leaves liters unbilled, gets exactly the same answer with any tolerance.
 15. No bill is accepted whose meters are further over the main one than its tolerance. The exception is that overlapping stretches may be further over it together, since each is judged as if nothing had been spread.
 16. Repeating my last known reading as my opening gives exactly the same answer as leaving it out.
+17. No liter is left unbilled while a period of its stretch has room or tolerance left.
 
 With `--settle`, rules 1 to 8 are about each bill as it's divided, with spread liters counted as read, and not about a whole stretch, Settled or Due. In a bill that's trimmed, rules 2, 3 and 7 hold whether use is compared by the meters or by the trimmed liters, and for rule 3 an unread household's estimate counts as cut, even if it was 0.
 
@@ -47,6 +48,7 @@ With `--settle`, rules 1 to 8 are about each bill as it's divided, with spread l
 - A household's last known reading is its latest closing or entered opening, whichever came later.
 - A closing with no known opening before it settles nothing, but is the next bill's opening.
 - An estimate for common use takes no room, so spread liters can cut it.
+- A stretch takes both its room and its tolerance before the next one is spread.
 - Each period's tolerance is rounded down before a stretch's are added. The room that a refused stretch is said to have leaves them out.
 - A list is refused for the first bill that has a mistake, or that would have been refused when it was the last. A mistake in the JSON or in a field's own rules comes before those.
 - The sums that can be too large to count are a bill's unbilled liters and a household's Settled or Due, if they don't fit in a signed 64-bit number.

@@ -82,9 +82,10 @@ In [examples/two_months.json](examples/two_months.json), 3A isn't read in June. 
 **Spreading.** A stretch is two or more periods from a known opening to the next closing, with no reading between. Once that closing arrives, the meter's liters replace the stretch's estimates:
 1. Each period gets its part by the household's person-days (by days, if the stretch has none), rounded down, but no more than its room. Room is the main meter's liters, less the meters that were read, common use's included, and liters already spread there. A bill that has an excess has no room, and that much less tolerance left.
 2. The rest goes to the stretch's periods, oldest first, as far as they have room.
-3. What still doesn't fit is unbilled. The table and slips of the bill that ends the stretch say how much.
+3. What doesn't fit in their room goes to them, oldest first, as far as each has tolerance left.
+4. What still doesn't fit is unbilled. The table and slips of the bill that ends the stretch say how much.
 
-Stretches are spread in the order that they end. Those that end together go fewest liters first, then as that bill lists them. Spread liters count as read when each period is divided, with its own tariff and pumps, so other estimates may be cut.
+Stretches are spread in the order that they end. Those that end together go fewest liters first, then as that bill lists them. Spread liters count as read when each period is divided, with its own tariff and pumps, so other estimates may be cut. A bill that they take over its main meter is trimmed like any other, and they still show as spread.
 
 **Settling.** A household's Settled is its total over the earlier bills as they're now divided, less that total as they were divided one bill ago. Due is Total plus Settled. Either may be negative. In JSON, each share has `settled` and `due`, the statement has `unbilled_liters`, and the `source` of spread liters is `spread`.
 
@@ -100,7 +101,7 @@ Stretches are spread in the order that they end. Those that end together go fewe
 - What an unread household takes beyond its estimate counts as a leak. It leaves the neighbors' Water alone, but raises their Leaks, and so their totals.
 - Meters that count too much can hide a leak. While there's an excess, more water on the main meter alone means less trimming, so it shows in Water and not in Leaks. That goes for an unread household's water too, and it pays no Water in such a bill unless `--settle` later spreads its liters there.
 - Without `--settle`, each bill stands alone, and the neighbors don't get back what they paid for an unread household's extra water.
-- When a stretch's water was used is a guess, so overlapping stretches can leave liters unbilled. The one that's spread last goes short, so it can pay less than a neighbor whose meter counted less.
+- When a stretch's water was used is a guess, so overlapping stretches can leave liters unbilled, and together be further over the main meter than the tolerance. The one that's spread last goes short, so it can pay less than a neighbor whose meter counted less.
 - After a missed reading, a higher opening could be a late reading, a guess or a new meter, and nothing shows which. So all three are refused, although leaving out a new meter's opening bills the gap between the two meters as water. A new meter that starts just at the last known reading is taken for the old one.
 - Settled goes to the name, whoever lives there now.
 - Once the bills so far add up to more than 2^63 - 1 coins, `--settle` has to check each one's Dues too, which can take half a minute for ten years of 1,000 households.
@@ -131,7 +132,7 @@ Then write `import water/billing`, and for the other modules, `import water/bill
 ## What's proved
 The proofs are about the library's `billing.divide`, `share_of` and `settling.settle`. Reading the input and printing the answer are only tested. What a household used means the liters on its bill, so an unread household's water beyond its estimate counts as a leak.
 
-The first three lists are about single bills. With `--settle`, they hold for each bill once its readings are carried and spread, and say nothing of Settled, Due or unbilled liters. So over a whole stretch, using less can cost more, and the meters can be further over the main one than the tolerance.
+The first three lists are about single bills. With `--settle`, they hold for each bill once its readings are carried and spread, and say nothing of Settled, Due or unbilled liters. So over a whole stretch, using less can cost more, and overlapping stretches can be further over the main meter than the tolerance.
 
 For every building:
 - `divide` ends, and never panics, so nothing overflows and no item is negative. Running out of memory isn't covered.
@@ -163,7 +164,7 @@ For every list of bills that's settled:
 - Nothing is settled twice or missed: a household's Due is how much its shares of all the bills have grown since one bill ago. So its Dues so far add up to those shares, unless an earlier bill was edited.
 - If no stretch ends in a bill, everybody's Settled is zero. The proof takes that to mean that no share is marked as spread, and the marking is only tested.
 - Carrying and spreading change nothing in a bill but its households' readings and histories. Each household's liters, items and total are those that `billing.divide` then gives for the last bill.
-- Given a stretch's liters, and its periods' person-days and room, the three steps of spreading are followed exactly. So no period gets more than its room, and liters are only left over once all are full.
+- Given a stretch's liters, and its periods' person-days, room and tolerance left, the four steps of spreading are followed exactly. So no period gets more than its room and tolerance left, and liters are only left over once all of both is used.
 
 These prove that the money follows the readings, but not that the right readings are carried and spread. A stretch that was overlooked would break none of the proofs. Carrying, finding the stretches and which lists are refused are only tested.
 
@@ -176,11 +177,11 @@ These prove that the money follows the readings, but not that the right readings
 - That using less never costs more between floors too, if the same pumps serve both.
 - That a heavier user who takes more leaves a lighter meter's Water and Leaks alone even if both were trimmed to nothing.
 - That whitespace, case and how an accent was typed are ignored in a name, and that other differences count. Which characters are invisible or whitespace, and so which names are blank, is tested for every code point.
-- Which openings and histories are carried, which stretches there are, and their liters, order and room.
+- Which openings and histories are carried, which stretches there are, and their liters, order, room and tolerance left.
 - That spread liters go into the right bills, are marked as spread, and leave the meters that were read alone.
 - The liters that `--settle` reports as common use, leaks, excess and unbilled.
 - Which lists of bills are refused, and for which bill, including the limit that tolerances put on a stretch.
-- That tolerances change nothing in a list that's accepted without them, and that `settle` doesn't panic.
+- That tolerances change nothing in a list that's accepted without them and never leaves liters unbilled, and that `settle` doesn't panic.
 - Reading the JSON and the options, the exit codes, and all that the command prints. The table and the slips of drawn buildings are read back and compared with their statements.
 - That another project can add the library, and that both programs in examples/ print the right answers there.
 - The size of a real run. A script runs the command on 100,000 households, with and without an excess, and each run takes under a second. Another settles ten years of monthly bills for 1,000 households, which takes about a second.

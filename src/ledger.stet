@@ -148,10 +148,12 @@ fn spread(
 
   spans = stretch.places.map(place => {
     period = bills[place.bill].period
+    left = unexplained[place.bill].left
     Span {
       person_days: bills[place.bill].households[place.position].person_days(period),
       days: period.occupied_days([]),
-      room: max(unexplained[place.bill].left, 0),
+      room: max(left, 0),
+      tolerance: tolerance_left(bills[place.bill], left),
     }
   })
 

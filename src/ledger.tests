@@ -72,11 +72,25 @@ fn tolerant(at: Int, main_liters: Liters, take households: List<Household>) -> B
 test "a stretch may exceed its room by its periods' tolerances, each rounded down" {
   ledger = ledger_of([tolerant(0, 109, [read_at("A", 0, 9), read_at("B", 0)])])
   full = tolerant(1, 59, [read_at("A", closing: 18), read_at("B", closing: 165)])
-  expect ledger.with_bill(full).unbilled_liters == 15
-  expect liters_of("B", ledger.with_bill(full)) == [100, 50]
+  expect ledger.with_bill(full).unbilled_liters == 0
+
+  // B's 110 and 55 liters are trimmed along with A's.
+  expect liters_of("A", ledger.with_bill(full)) == [4, 6]
+  expect liters_of("B", ledger.with_bill(full)) == [105, 53]
 
   over = tolerant(1, 59, [read_at("A", closing: 18), read_at("B", closing: 166)])
   expect ledger.with_bill(over) fails Mistake.stretch_exceeds_room("B", 166, 150)
+}
+
+test "overlapping stretches share the tolerances, and only the rest is unbilled" {
+  ledger = ledger_of([
+    tolerant(0, 100, [read_at("A", 0), read_at("B", 0)]),
+    tolerant(1, 100, [read_at("A", closing: 205), read_at("B", closing: 220)]),
+  ])
+
+  expect ledger.bills.map(bill => bill.households.map(each => each.closing))
+    == [[105, 5], [100, 10]]
+  expect ledger.unbilled_liters == 205
 }
 
 test "a carried opening counts as a reading for an excess, and a stretch may end in one" {
@@ -94,7 +108,7 @@ test "a carried opening counts as a reading for an excess, and a stretch may end
 test "a bill that has an excess gives a stretch no room, and that much less tolerance" {
   ledger = ledger_of([tolerant(0, 100, [read_at("A", 0, 104), read_at("B", 0)])])
   full = tolerant(1, 100, [read_at("A", closing: 184), read_at("B", closing: 36)])
-  expect ledger.with_bill(full) succeeds
+  expect ledger.with_bill(full).bills.map(bill => bill.households[1].closing) == [6, 30]
 
   over = tolerant(1, 100, [read_at("A", closing: 184), read_at("B", closing: 37)])
   expect ledger.with_bill(over) fails Mistake.stretch_exceeds_room("B", 37, 20)

@@ -710,16 +710,16 @@ test "openings and histories are carried from readings that weren't trimmed" wit
   })
 }
 
-test "a stretch that's within its periods' tolerances leaves liters unbilled" with scenarios {
+test "a stretch that's within its periods' tolerances is trimmed with the others" with scenarios {
   expected = """
     Household  Reading         Liters  Water  Common  Leaks  Standing  Pumping  Total  Settled    Due
-    1A         meter            2,000   2.40    0.60   0.00      3.00     0.00   6.00    -1.60   4.40
-    2A         meter            4,000   6.00    0.60   0.00      3.00     0.00   9.60    -2.80   6.80
-    3A         meter (spread)  12,000  25.20    1.20   0.00      3.00     0.00  29.40     4.40  33.80
+    1A         meter            1,866   2.24    0.60   0.00      3.00     0.00   5.84    -1.68   4.16
+    2A         meter            3,867   5.60    0.60   0.00      3.00     0.00   9.20    -3.00   6.20
+    3A         meter (spread)  12,267  25.76    1.20   0.00      3.00     0.00  29.96     4.68  34.64
     All                        18,000  33.60    2.40   0.00      9.00     0.00  45.00     0.00  45.00
 
     Common use was 2,000 liters, and leaks took 0 liters.
-    Settling left 600 liters unbilled.
+    The meters were 400 liters over the main one, and were trimmed to fit.
     """
 
   june = with_tolerance(june_without_3a(20_000).replace(third_tier, ""), "1")

@@ -136,6 +136,6 @@ fn divided(bill: Building) -> Statement {
   claim billing.divide(bill) returns statement and statement == result
 
   billing.divide(bill) catch _ {
-    panic("a ledger's bills were checked, and spread within room")
+    panic("a ledger's bills were checked, and spread within room and tolerance")
   }
 }

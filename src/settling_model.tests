@@ -259,13 +259,14 @@ test "1,000 fixed lists with tolerances reach excesses, and stretches that are o
   expect seen.filter((_, times) => times < 10).size == 0
 }
 
-test "a list that's accepted with no tolerances is settled the same with any" (
+test "a list that needs no tolerance, and bills every liter, is settled the same with any" (
   seed: u64,
   percent: TolerancePercent,
 ) {
   bills = run_of_bills(seed)
   for count in 1..=bills.size {
     statement = settle(bills[..count]) catch _ { return }
+    if statement.unbilled_liters != 0 { return }
     expect settle(bills[..count].map(bill => Building { ..bill, tolerance_percent: percent }))
       == statement
   }

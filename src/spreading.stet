@@ -3,8 +3,9 @@
 import ./building { PersonDays }
 import ./units { Liters }
 
-// One period of a stretch. `room` is the main meter's water that no other meter has taken.
-pub data Span { person_days: PersonDays, days: Days, room: Liters }
+// One period of a stretch. `room` is the main meter's water that no other meter has taken, and
+// `tolerance` is how much further the meters may still go over the main one.
+pub data Span { person_days: PersonDays, days: Days, room: Liters, tolerance: Liters }
 
 pub type Days = Int where it > 0
 
@@ -13,32 +14,56 @@ pub fn spread(liters: Liters, spans: [Span]) -> List<Liters> {
   claim never panics
   claim result.size == spans.size
 
-  // No period gets water that its main meter didn't count, and none is left out while there's room.
-  claim every at, span in spans { result[at] <= span.room }
-  claim result.sum() == min(liters, spans.sum(span => span.room))
+  // No period goes beyond its tolerance, and no liter is left out while there's room or tolerance.
+  claim every at, span in spans { result[at] <= span.room + span.tolerance }
+  claim result.sum() == min(liters, spans.sum(span => span.room + span.tolerance))
 
-  // Each period gets its own part, and more only once the older ones are full.
+  // Each period gets its own part, and more of its room only once the older ones have none left.
   claim every at, span in spans { result[at] >= min(part_of(liters, span, spans), span.room) }
   claim every at, span in spans {
-    if result[at] > part_of(liters, span, spans) {
-      every older in 0..at { result[older] == spans[older].room }
+    if min(result[at], span.room) > part_of(liters, span, spans) {
+      every older in 0..at { result[older] >= spans[older].room }
     }
   }
 
-  parts = own_parts(liters, spans)
+  // A period's tolerance is only used once no period has room, and no older one has tolerance.
+  claim every at, span in spans {
+    if result[at] > span.room {
+      (every other in 0..spans.size { result[other] >= spans[other].room })
+        and every older in 0..at { result[older] == spans[older].room + spans[older].tolerance }
+    }
+  }
+
+  within_room = top_up(own_parts(liters, spans), liters, spans.map(span => i128(span.room)))
+  top_up(within_room, liters, spans.map(span => i128(span.room) + span.tolerance))
+}
+
+// Adds what `parts` leave of `liters` to them, oldest first, and takes none beyond its limit.
+fn top_up(parts: [Liters], liters: Liters, limits: [i128]) -> List<Liters> {
+  proved require limits.size == parts.size, parts.sum() <= liters
+  proved require every at, part in parts { part <= limits[at] }
+  claim never panics
+  claim result.size == parts.size and result.sum() == min(liters, limits.sum())
+  claim every at, part in parts { part <= result[at] <= limits[at] }
+  claim every at, amount in result {
+    if result.sum() < liters or any later in at + 1..parts.size { result[later] > parts[later] } {
+      amount == limits[at]
+    }
+  }
+
   var placed = List<Liters>(), rest = liters - parts.sum()
-  for at, span in spans {
+  for at, part in parts {
     invariant placed.size == at and rest >= 0
     invariant placed.sum() + parts[at..].sum() + rest == liters
-    invariant every done, amount in placed { parts[done] <= amount <= spans[done].room }
+    invariant every done, amount in placed { parts[done] <= amount <= limits[done] }
     invariant every done, amount in placed {
       if rest > 0 or any later in done + 1..at { placed[later] > parts[later] } {
-        amount == spans[done].room
+        amount == limits[done]
       }
     }
 
-    extra = min(rest, span.room - parts[at])
-    placed.push(parts[at] + extra)
+    extra = Int(min(rest, limits[at] - part))
+    placed.push(part + extra)
     rest -= extra
   }
 
