@@ -556,7 +556,6 @@ test "so is a mistake in a bill's JSON" with scenarios {
       `bill 1: "households[0]": line 4: closng isn't allowed here. Did you mean closing?`
     )
     expect run_settle([june, june, "7"]) == refusal("bill 3: must be an object")
-    expect run_command("- --settle", input: june) == refusal("must be a list")
   })
 }
 
@@ -857,5 +856,15 @@ test "a stretch takes the tolerance that excesses have left, and not a liter mor
       "bill 2: 1A's meter counted 601 liters since it was last read, "
         + "but those periods have room for only 0"
     )
+  })
+}
+
+const needs_settle = "the input is a list of bills, and not one bill, so add --settle"
+const needs_no_settle = "the input is one bill, and not a list of bills, so leave out --settle"
+
+test "forgetting --settle, or giving it for one bill, is explained" with scenarios {
+  with_tool(() => {
+    expect run_command("-", input: two_months.utf8_lossy()) == refusal(needs_settle)
+    expect run_command("tower.json --settle") == refusal(needs_no_settle)
   })
 }
