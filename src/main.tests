@@ -868,3 +868,26 @@ test "forgetting --settle, or giving it for one bill, is explained" with scenari
     expect run_command("tower.json --settle") == refusal(needs_no_settle)
   })
 }
+
+test "--settle is advised just for a list, and advised against just for an object" (
+  sample: json.Sample,
+) with scenarios {
+  value = json.encode(sample.tree())
+  with_tool(() => {
+    for input in [value, " \n[{value}]", "\u{feff}\{\"period\": {value}}"] {
+      opener = input.trim_prefix("\u{feff}").trim()[0]
+      alone = run_command("-", input: input)
+      settled = run_command("- --settle", input: input)
+      expect (alone == refusal(needs_settle)) == (opener == '[')
+      expect (settled == refusal(needs_no_settle)) == (opener == '{')
+      expect alone != refusal(needs_no_settle) and settled != refusal(needs_settle)
+    }
+  })
+}
+
+test "input that isn't JSON is said to be that, with or without --settle" with scenarios {
+  with_tool(() => {
+    expect run_command(each("-", "- --settle"), input: each("[", "\{"))
+      == refusal("must be JSON, but ends too soon")
+  })
+}
