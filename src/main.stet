@@ -25,8 +25,28 @@ fn report_error(exit_code: u8, message: Str) -> u8 {
   io.report(exit_code, "one-meter: {system.unquoted_line(message)}")
 }
 
+// Whether the input as a whole is the wrong kind of value, and opens with `bracket`.
+fn has_wrong_opener(bracket: u8, input: [u8], error: json.Error) -> Bool {
+  error.path.is_empty()
+    and error.has_wrong_form()
+    and error.offset is some(at)
+    and input[at] == bracket
+}
+
+fn describe_in_bill(error: json.Error, input: [u8]) -> Text {
+  if has_wrong_opener('[', input, error) {
+    return "the input is a list of bills, and not one bill, so add --settle"
+  }
+
+  "{error}"
+}
+
 // Names the bill in place of its index, so that "[1].tariff" becomes bill 2's "tariff".
-fn describe_in_list(error: json.Error) -> Text {
+fn describe_in_list(error: json.Error, input: [u8]) -> Text {
+  if has_wrong_opener('{', input, error) {
+    return "the input is one bill, and not a list of bills, so leave out --settle"
+  }
+
   (index, some(rest)) = error.logged_path().cut(']') else return "{error}"
   at = index.trim_prefix("[").to_int() else panic("a path into a list starts with an index")
   field = if rest.is_empty() { "" } else { "\"{rest.trim_prefix(".")}\": " }
@@ -41,12 +61,15 @@ fn main() -> u8 {
 
   statement = if options.settle {
     bills = json.decode_strict<List<Building>>(input) catch e {
-      return report_error(1, describe_in_list(e))
+      return report_error(1, describe_in_list(e, input))
     }
 
     settling.settle(bills) catch e { return report_error(1, "{e}") }
   } else {
-    building = json.decode_strict<Building>(input) catch e { return report_error(1, "{e}") }
+    building = json.decode_strict<Building>(input) catch e {
+      return report_error(1, describe_in_bill(e, input))
+    }
+
     billing.divide(building) catch e { return report_error(1, "{e}") }
   }
 
