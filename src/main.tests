@@ -891,3 +891,25 @@ test "input that isn't JSON is said to be that, with or without --settle" with s
       == refusal("must be JSON, but ends too soon")
   })
 }
+
+test "a repeated --for or --places is refused by name, and prints no slip" with scenarios {
+  (arguments, option) = each(
+    ("--for 1A --for 2A", "--for"),
+    ("--for=1A --json --for 1A", "--for"),
+    ("--places 0 --for 1A --places 2", "--places"),
+  )
+
+  with_tool(() => {
+    answer = run_command("tower.json {arguments}")
+    expect (answer.exit_code, answer.stdout) == (2, "")
+    expect answer.stderr.contains("{option} was given twice")
+  })
+}
+
+test "a flag may be repeated, since that can't change what it means" with scenarios {
+  input = two_months.utf8_lossy()
+  with_tool(() => {
+    expect run_command("- --settle --json --settle --json", input: input)
+      == CommandResult { stdout: run_command("- --settle --json", input: input).stdout }
+  })
+}
