@@ -17,7 +17,7 @@ Divides a tower's rising-rate water bill by serial cost sharing. The lightest us
 
     Common use was 5,000 liters, and leaks took 3,100 liters.
 
-`--for 2A` prints one resident's slip, without the neighbors' readings. `--json` prints JSON, and `--places 0` suits a currency with no cents. A file of `-` is standard input. It exits with 1 for a mistake in the input or an unknown household, 2 for a wrong option or an unreadable file, and 3 if output was lost.
+`--for 2A` prints one resident's slip, without the neighbors' readings. `--json` prints JSON, and `--places 0` suits a currency with no cents. A file of `-` is standard input. It exits with 1 for a mistake in the input or an unknown household, 2 for a wrong option, a repeated `--for` or `--places`, or an unreadable file, and 3 if output was lost.
 
 ## The input
 [examples/tower.json](examples/tower.json) is a whole building. Water is in liters, and money is in the smallest coin, such as cents.

@@ -54,7 +54,7 @@ fn describe_in_list(error: json.Error, input: [u8]) -> Text {
 }
 
 fn main() -> u8 {
-  options = cli.read<Options>("one-meter") catch e { return cli.report(e) }
+  options = cli.read<Options>("one-meter", reject_repeats: true) catch e { return cli.report(e) }
   input = io.reader_or_stdin(options.file.path()).read_all() catch e {
     return report_error(2, "{e}")
   }
