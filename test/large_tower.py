@@ -75,3 +75,14 @@ assert sum(share["total"] for share in statement["shares"]) == statement["bill"]
 
 trims = {household["closing"] - left for household, left in zip(households, liters) if left > 0}
 assert max(trims) - min(trims) <= 1, trims
+
+# Losing the readings of the meters that counted nothing changes nobody's liters.
+for household in households:
+    if household["closing"] == 0:
+        del household["closing"]
+with open("tower.json", "w") as file:
+    json.dump(building, file)
+
+statement = json.loads(run("--json"))
+assert (statement["excess_liters"], statement["estimates_were_cut"]) == (excess, True)
+assert [share["usage"]["liters"] for share in statement["shares"]] == liters

@@ -65,3 +65,23 @@ assert sum(share["due"] for share in shares) == statement["bill"]
 
 totals = run("--places", "0").splitlines()[COUNT + 1].split()
 assert totals[-3:] == [f"{statement['bill']:,}", "0", f"{statement['bill']:,}"], totals
+
+# Now the main meter counts 3% too little, and each last known reading is repeated as an opening.
+known = {}
+for bill in bills:
+    bill.update(main_liters=bill["main_liters"] * 97 // 100, tolerance_percent=10)
+    for household in bill["households"]:
+        household["opening"] = known.get(household["name"], 0)
+        known[household["name"]] = household.get("closing", household["opening"])
+
+# Everybody is read at the end, so the last stretches have to go into their periods' tolerances.
+for household in households:
+    household["closing"] = dials[int(household["name"].split()[1])]
+with open("bills.json", "w") as file:
+    json.dump(bills, file)
+
+statement = json.loads(run("--json"))
+shares = statement["shares"]
+assert sum(share["usage"]["source"] == "spread" for share in shares) > COUNT // 3
+assert (statement["unbilled_liters"], statement["leaked_liters"]) == (0, 0)
+assert sum(share["due"] for share in shares) == statement["bill"]
