@@ -147,7 +147,7 @@ For every building whose bill is divided:
 - The households' Leaks add up to exactly what the leak added to the bill.
 - No household pays for tiers that only its heavier neighbors reached. If they all used and paid just what it does, Water would add up to no more than the households' water would then cost, and Leaks to no more than the leak would add.
 - The households' liters, common use and leaks add up to the main meter, and a meter that was read is billed as read, less what's trimmed.
-- The meters that were read are no further over the main one than the tolerance. Exactly the excess is trimmed and reported, and it leaves no leak.
+- The meters that were read are no further over the main one than the tolerance. Exactly the excess is trimmed and reported, and it leaves no leak, and no liters for an estimate.
 - Trimming takes the same from every household, or all that it has if that's less. Odd liters come off the lightest users, and in a tie off the one listed first.
 - Person-days leave out exactly the vacant days, even if vacancies overlap.
 - An estimate is the person-days at the rate of the household's history, or else at the standard one. If the estimates don't fit in the unexplained water, and only then, all are cut in the same proportion and rounded down.
@@ -164,9 +164,10 @@ For every list of bills that's settled:
 - Nothing is settled twice or missed: a household's Due is how much its shares of all the bills have grown since one bill ago. So its Dues so far add up to those shares, unless an earlier bill was edited.
 - If no stretch ends in a bill, everybody's Settled is zero. The proof takes that to mean that no share is marked as spread, and the marking is only tested.
 - Carrying and spreading change nothing in a bill but its households' readings and histories. Each household's liters, items and total are those that `billing.divide` then gives for the last bill.
+- Given a household's last known reading and its unread periods since, only a lower opening drops their estimates. With any other that's accepted, they stay open until a closing ends their stretch, whose liters count from that reading.
 - Given a stretch's liters, and its periods' person-days, room and tolerance left, the four steps of spreading are followed exactly. So no period gets more than its room and tolerance left, and liters are only left over once all of both is used.
 
-These prove that the money follows the readings, but not that the right readings are carried and spread. A stretch that was overlooked would break none of the proofs. Carrying, finding the stretches and which lists are refused are only tested.
+These prove that the money follows the readings, but not that the right readings are carried and spread. A stretch that was overlooked could leave all of the proofs true. Keeping each household's readings and each period's room and tolerance from bill to bill is only tested, and so is which lists are refused.
 
 ## What's checked at run time
 - The rules of the input's types, such as that prices never fall, that no amount is negative and that no name is blank, are checked whenever such a value is read or built.
@@ -178,12 +179,14 @@ These prove that the money follows the readings, but not that the right readings
 - That a heavier user who takes more leaves a lighter meter's Water and Leaks alone even if both were trimmed to nothing.
 - That whitespace, case and how an accent was typed are ignored in a name, and that other differences count. Which characters are invisible or whitespace, and so which names are blank, is tested for every code point.
 - Which openings and histories are carried, which stretches there are, and their liters, order, room and tolerance left.
+- That repeating a last known reading as an opening gives the same answer as leaving it out, and that a higher one after a missed reading is refused.
+- That, over a whole list, no liter is left unbilled while a period of its stretch has room or tolerance left.
 - That spread liters go into the right bills, are marked as spread, and leave the meters that were read alone.
 - The liters that `--settle` reports as common use, leaks, excess and unbilled.
 - Which lists of bills are refused, and for which bill, including the limit that tolerances put on a stretch.
 - That tolerances change nothing in a list that's accepted without them and never leaves liters unbilled, and that `settle` doesn't panic.
 - Reading the JSON and the options, the exit codes, and all that the command prints. The table and the slips of drawn buildings are read back and compared with their statements.
 - That another project can add the library, and that both programs in examples/ print the right answers there.
-- The size of a real run. A script runs the command on 100,000 households, with and without an excess, and each run takes under a second. Another settles ten years of monthly bills for 1,000 households, which takes about a second.
+- The size of a real run. A script runs the command on 100,000 households, with and without an excess, and each run takes under a second. Another settles ten years of monthly bills for 1,000 households, with and without tolerances, and each run takes under a second.
 
 The tests also compare whole statements and refusals of drawn buildings with a plain model, [src/model.tests](src/model.tests), which calls none of the library's functions. [src/settling_model.tests](src/settling_model.tests) does the same for drawn lists of bills, month by month.
