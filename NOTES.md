@@ -1,7 +1,7 @@
 # Notes
 
 ## Open questions
-None.
+1. Should a trimmed bill say that the estimates were cut when they were all 0? It doesn't, as in the ticket's case of the empty, unread 1A. Yet if 1A takes 300 more liters there, nothing is trimmed and 2A's Water goes from 13.20 to 13.56. So for rule 3, such an estimate is taken to count as cut.
 
 ## Rules that must always hold
 1. Our shares add up to the building's bill, to the smallest coin.

@@ -59,7 +59,7 @@ Say that the main meter has 20,000 liters, common use 2,000, and three household
 In JSON, the statement has `excess_liters`, but only if there's an excess.
 
 ## Settling estimates
-With `--settle`, the input is a JSON list of one building's bills, oldest first, each in the form above. Append one each month. A list without `--settle`, or one bill with it, is refused with a message that says to add it or leave it out. The command prints the last, and assumes that each earlier one was sent as `--settle` printed it then.
+With `--settle`, the input is a JSON list of one building's bills, oldest first, each in the form above. Append one each month. The command prints the last, and assumes that each earlier one was sent as `--settle` printed it then. A list without `--settle`, or one bill with it, is refused with a message that says to add it or leave it out.
 
 In [examples/two_months.json](examples/two_months.json), 3A isn't read in June. It's estimated at 9,000 liters, and 6,000 more count as a leak. July's reading shows that they were 3A's, so its neighbors get back what they paid for them:
 
