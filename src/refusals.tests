@@ -1,4 +1,4 @@
-// Compares which buildings are refused, and why, with the list in NOTES.md.
+// Compares which buildings are refused, and why, with the list in README.md.
 import ./billing { divide }
 import ./building { Building, History, Pump, Refusal }
 import ./draws { building_with_excess, sound_building }

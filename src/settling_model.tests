@@ -197,7 +197,7 @@ fn check_each_month(bills: [Building]) -> List<Str> {
     expect statement == statement_of(so_far)
     sent.push(statement)
 
-    // Rules 11 to 13 of NOTES.md.
+    // Rules 1 and 10 of NOTES.md.
     expect statement.shares.sum(share => share.due else 0) == statement.bill
     (now, _) = divided(so_far)
     for share in statement.shares {
