@@ -6,7 +6,10 @@ part proofs/billing
 
 import json { Json }
 import ./apportion { Weight }
-import ./building { Building, Pump, Refusal, has_distinct_names, is_listed_twice }
+import ./building {
+  Building, Pump, Refusal, has_distinct_names, is_listed_twice, is_read, reading_of,
+}
+import ./margin
 import ./metering { Balance, Usage }
 import ./names
 import ./pumping
@@ -79,9 +82,7 @@ pub fn divide(building: Building) -> Statement fails Refusal {
   }
 
   // The meters are no further over the main one than the tolerance.
-  claim if succeeds {
-    -metering.unexplained(building) <= building.main_liters * building.tolerance_percent / 100
-  }
+  claim if succeeds { margin.excess_of(building) <= margin.tolerance_of(building) }
 
   // The leak charges come to what a repair would have saved.
   claim if succeeds {

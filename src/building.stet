@@ -119,6 +119,19 @@ pub data Household {
   history: History? = none,
 } where not names.is_blank(name), "a household needs a name"
 
+pub spec fn is_read(household: Household) -> Bool {
+  household.opening is not none and household.closing is not none
+}
+
+// What a household's meter counted, or 0 if it wasn't read.
+pub spec fn reading_of(household: Household) -> Int {
+  if household.opening is some(opening) and household.closing is some(closing) {
+    closing - opening
+  } else {
+    0
+  }
+}
+
 // What a household used in some earlier time when its meter was read.
 pub data History { liters: Liters, person_days: Int }
   where person_days > 0, "a history needs at least one person-day"

@@ -5,7 +5,7 @@ pub module
 import ./billing
 import ./building { Building, Refusal, is_same_bill, lists_all_of }
 import ./carrying { Meters, Stretch }
-import ./metering
+import ./margin { Margin }
 import ./names
 import ./spreading { Span }
 import ./units { Liters }
@@ -18,14 +18,14 @@ pub type Ledger {
   pub readonly spread_positions: List<Size> = [],
   pub readonly unbilled_liters: Liters = 0,
 
-  unexplained: List<Unexplained> = [],  // One for each bill.
+  margins: List<Margins> = [],  // One for each bill.
   meters: Meters = Meters.new(),
 }
   // Nobody who was billed is missing from the last bill.
   claim every bill in @bills { lists_all_of(@bills[@bills.size - 1], bill) }
 
-// A bill's main meter, less the meters that were read. Above 0 it's room, and below it's an excess.
-data Unexplained { before_spreading: Int, left: Int }
+// Whether a stretch is refused goes by `unspread`, and where its liters go by `now`.
+data Margins { unspread: Margin, now: Margin }
 
 // Why a bill can't follow the earlier ones.
 pub type Mistake =
@@ -75,14 +75,14 @@ pub fn Ledger.with_bill(take self, entered: Building) -> Ledger fails Mistake {
   at = @bills.size
   var bill = copy entered
   ended = @meters.carry(edit bill, at)
-  liters = unexplained_in(bill)
+  unspread = Margin(bill) catch refusal { fail Mistake.in_building(refusal) }
   @bills.push(bill)
-  @unexplained.push(Unexplained { before_spreading: liters, left: liters })
+  @margins.push(Margins { unspread, now: unspread })
 
   // The sort is stable, so stretches with the same liters stay in the bill's order.
   var unbilled: i128 = 0
   for stretch in ended.sorted_by(stretch => stretch.liters) {
-    unbilled += spread(stretch, edit @bills, edit @unexplained)
+    unbilled += spread(stretch, edit @bills, edit @margins)
   }
 
   // This comes after the spreading, since an estimate that it replaces can't be a mistake.
@@ -115,60 +115,34 @@ fn name_only_in(bill: Building, other: Building) -> Text? {
   bill.households.first_where(household => not keys.has(names.key(household.name)))?.name
 }
 
-// Refuses an excess that can't be trimmed.
-fn unexplained_in(bill: Building) -> Int fails Mistake {
-  claim succeeds == (metering.unexplained(bill) >= 0 or metering.can_trim(bill))
-  claim if succeeds { result == metering.unexplained(bill) }
-
-  metered = bill.metered_liters()
-  if metered > bill.main_liters and metering.excess_to_trim(bill) == 0 {
-    fail Mistake.in_building(:meters_exceed_main(metered, bill.main_liters))
-  }
-
-  Int(bill.main_liters - metered)
-}
-
 // Puts the meter's liters in place of the stretch's estimates, and returns those that don't fit.
-fn spread(
-  stretch: Stretch,
-  edit bills: List<Building>,
-  edit unexplained: List<Unexplained>,
-) -> Liters {
+fn spread(stretch: Stretch, edit bills: List<Building>, edit margins: List<Margins>) -> Liters {
   claim bills.size == (old bills).size
   claim every at, bill in old bills { is_same_bill(bills[at], bill) }
 
-  room = stretch.places.sum(place => i128(max(unexplained[place.bill].before_spreading, 0)))
-  tolerance = stretch.places.sum(place => {
-    i128(tolerance_left(bills[place.bill], unexplained[place.bill].before_spreading))
-  })
-
+  room = stretch.places.sum(place => i128(margins[place.bill].unspread.room))
+  tolerance = stretch.places.sum(place => i128(margins[place.bill].unspread.tolerance_left))
   if stretch.liters > room + tolerance {
     fail Mistake.stretch_exceeds_room(stretch.name, stretch.liters, Liters(room))
   }
 
   spans = stretch.places.map(place => {
     period = bills[place.bill].period
-    left = unexplained[place.bill].left
     Span {
       person_days: bills[place.bill].households[place.position].person_days(period),
       days: period.occupied_days([]),
-      room: max(left, 0),
-      tolerance: tolerance_left(bills[place.bill], left),
+      room: margins[place.bill].now.room,
+      tolerance: margins[place.bill].now.tolerance_left,
     }
   })
 
   parts = spreading.spread(stretch.liters, spans)
   for at, place in stretch.places {
-    unexplained[place.bill].left -= parts[at]
+    margins[place.bill].now.add_liters(parts[at])
     edit household = bills[place.bill].households[place.position]
     household.opening = 0
     household.closing = parts[at]
   }
 
   stretch.liters - parts.sum()
-}
-
-// The bill's tolerance, less any excess.
-fn tolerance_left(bill: Building, unexplained: Int) -> Liters {
-  bill.tolerance() + min(unexplained, 0)
 }

@@ -5,7 +5,8 @@ pub module
 part proofs/metering, proofs/metering_two_bills
 
 import json { Json }
-import ./building { Building, CommonUse, Household, PersonDays, Refusal }
+import ./building { Building, CommonUse, Household, PersonDays, Refusal, is_read, reading_of }
+import ./margin { Margin, excess_of, room_of }
 import ./period { days_at_home }
 import ./trimming
 import ./units { Liters }
@@ -57,7 +58,7 @@ pub fn balance(building: Building) -> Balance fails Refusal {
 
   // Just the excess is trimmed, as evenly as possible, and it leaves no leak.
   claim if succeeds {
-    result.excess_liters == max(-unexplained(building), 0)
+    result.excess_liters == excess_of(building)
       and result.usages.sum(usage => usage.trimmed_liters) == result.excess_liters
       and trimming.is_even(result.usages)
   }
@@ -85,7 +86,7 @@ pub fn balance(building: Building) -> Balance fails Refusal {
 
   // The same, in terms of the building alone.
   claim if succeeds {
-    result.estimates_were_cut == (all_estimated(building) > max(unexplained(building), 0))
+    result.estimates_were_cut == (all_estimated(building) > room_of(building))
   }
 
   // Each estimate is from the household's own history or the standard, and all are cut alike.
@@ -102,24 +103,12 @@ pub fn balance(building: Building) -> Balance fails Refusal {
 
   uncut = readings(building)
   proof totals_agree(uncut, building)
-  excess_liters = excess_to_trim(building)
-  water = reconcile(uncut, building.common, building.main_liters, excess_liters)
+  Margin { room, excess, .. } = Margin(building)
+  water = fit_estimates(uncut, building.common, room)
   prove uncut.sum(usage => usage.liters)
     == uncut.sum(usage => if usage.source is :meter { usage.liters } else { 0 })
       + uncut.sum(usage => if usage.source is :meter { 0 } else { usage.liters })
-  Balance { ..water, usages: trimming.trim(water.usages, excess_liters), excess_liters }
-}
-
-// How far the building's own meters are over the main one, or 0 if that can't be accepted.
-internal fn excess_to_trim(building: Building) -> Liters {
-  claim never panics
-  claim result == if can_trim(building) { -unexplained(building) } else { 0 }
-
-  // Common use stays as read, so even trimming every household to nothing wouldn't make this fit.
-  if building.common is :metered(liters) and liters > building.main_liters { return 0 }
-
-  excess = building.metered_liters() - building.main_liters
-  if 0 < excess <= building.tolerance() { Int(excess) } else { 0 }
+  Balance { ..water, usages: trimming.trim(water.usages, excess), excess_liters: excess }
 }
 
 fn readings(building: Building) -> List<Usage> {
@@ -145,32 +134,26 @@ fn readings(building: Building) -> List<Usage> {
   usages
 }
 
-// Estimates that come to more than the meters leave unexplained are all cut in proportion. The
-// meters may be over the main one by `excess`, which is left for the caller to trim.
-fn reconcile(usages: [Usage], common: CommonUse, main_liters: Liters, excess: Liters) -> Balance {
+// Estimates that come to more than the room are all cut in proportion, and what they leave of it is
+// a leak.
+fn fit_estimates(usages: [Usage], common: CommonUse, room: Liters) -> Balance {
   spec read = usages.sum(usage => if usage.source is :meter { usage.liters } else { 0 })
     + if common is :metered(liters) { liters } else { 0 }
   spec wanted = usages.sum(usage => if usage.source is :meter { 0 } else { usage.liters })
     + if common is :estimated(liters) { liters } else { 0 }
-  spec room = max(main_liters - read, 0)
 
   claim never panics
-  claim if succeeds and trimming.is_untrimmed(usages) { trimming.is_untrimmed(result.usages) }
-  claim if succeeds { result.estimates_were_cut == (wanted > room) }
-  claim if succeeds {
-    result.common_liters + result.leaked_liters + result.usages.sum(usage => usage.liters)
-      == read + room
-  }
-
-  claim if succeeds and common is :estimated(liters) {
+  claim if trimming.is_untrimmed(usages) { trimming.is_untrimmed(result.usages) }
+  claim result.estimates_were_cut == (wanted > room)
+  claim result.common_liters + result.leaked_liters + result.usages.sum(usage => usage.liters)
+    == read + room
+  claim if common is :estimated(liters) {
     result.common_liters == cut_in_proportion(liters, wanted, room)
   }
 
-  claim if succeeds {
-    result.usages.size == usages.size and every at, usage in usages {
-      usage.source is :meter
-        or result.usages[at].liters == cut_in_proportion(usage.liters, wanted, room)
-    }
+  claim result.usages.size == usages.size and every at, usage in usages {
+    usage.source is :meter
+      or result.usages[at].liters == cut_in_proportion(usage.liters, wanted, room)
   }
 
   (common_metered, common_estimated) = match common {
@@ -178,34 +161,29 @@ fn reconcile(usages: [Usage], common: CommonUse, main_liters: Liters, excess: Li
     :estimated(liters) => (0, liters)
   }
 
-  metered = usages.sum(usage => if usage.source is :meter { i128(usage.liters) } else { 0 })
-    + common_metered
   estimated = usages.sum(usage => if usage.source is :meter { 0 } else { i128(usage.liters) })
     + common_estimated
-  if metered - excess > main_liters { fail Refusal.meters_exceed_main(metered, main_liters) }
-
-  unexplained = Liters(max(main_liters - metered, 0))
   fitted = usages.map(usage => {
     if usage.source is :meter {
       usage
     } else {
-      Usage { ..usage, liters: fit(usage.liters, estimated, unexplained) }
+      Usage { ..usage, liters: fit(usage.liters, estimated, room) }
     }
   })
 
-  common_fitted = fit(common_estimated, estimated, unexplained)
+  common_fitted = fit(common_estimated, estimated, room)
   prove common_fitted + fitted.sum(usage => if usage.source is :meter { 0 } else { usage.liters })
-      <= unexplained by {
-    if estimated > unexplained { cuts_fit(usages, fitted, estimated, unexplained) }
+      <= room by {
+    if estimated > room { cuts_fit(usages, fitted, estimated, room) }
   }
 
   Balance {
     common_liters: common_metered + common_fitted,
-    leaked_liters: unexplained
+    leaked_liters: room
       - common_fitted
       - fitted.sum(usage => if usage.source is :meter { 0 } else { usage.liters }),
     usages: fitted,
-    estimates_were_cut: estimated > unexplained,
+    estimates_were_cut: estimated > room,
   }
 }
 

@@ -86,8 +86,8 @@ pub proof fn lower_reading_never_costs_more(building: Building, low: Int, high: 
   spec a = building.households[low]
   spec b = building.households[high]
 
-  require metering.is_read(a), metering.is_read(b), a.floor == b.floor
-  require metering.reading_of(a) < metering.reading_of(b)
+  require is_read(a), is_read(b), a.floor == b.floor
+  require reading_of(a) < reading_of(b)
 
   claim if divide(building) returns statement
       and statement.shares[low].usage.person_days == statement.shares[high].usage.person_days {

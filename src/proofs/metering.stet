@@ -5,15 +5,8 @@ part of metering
 // No meter ran backward, every estimate can be counted, and the meters fit in the main one or can
 // be trimmed to.
 pub spec fn can_balance(building: Building) -> Bool {
-  (unexplained(building) >= 0 or can_trim(building))
+  margin.is_acceptable(building)
     and every household in building.households { is_countable(household, building) }
-}
-
-// There's an excess within the tolerance, and the meters that were read have that much.
-pub spec fn can_trim(building: Building) -> Bool {
-  excess = -unexplained(building)
-  0 < excess * 100 <= building.main_liters * building.tolerance_percent
-    and excess <= building.households.sum(household => reading_of(household))
 }
 
 // The refusal is about the meters or an estimate, and what it says of them is true.
@@ -26,28 +19,15 @@ pub spec fn is_justified(refusal: Refusal, building: Building) -> Bool {
       household.name == name and estimate_for(household, building) > Int.max_value()
     }
     :meters_exceed_main(metered, main) => main == building.main_liters
-      and metered == main - unexplained(building)
+      and metered == margin.all_metered(building)
       and metered > main
-      and not can_trim(building)
+      and not margin.is_acceptable(building)
     :repeated_name(_) | :pump_serves_nobody(_) | :bill_too_large => false
   }
 }
 
 spec fn is_countable(household: Household, building: Building) -> Bool {
   reading_of(household) >= 0 and estimate_for(household, building) <= Int.max_value()
-}
-
-pub spec fn is_read(household: Household) -> Bool {
-  household.opening is not none and household.closing is not none
-}
-
-// What a household's meter counted, or 0 if it wasn't read.
-pub spec fn reading_of(household: Household) -> Int {
-  if household.opening is some(opening) and household.closing is some(closing) {
-    closing - opening
-  } else {
-    0
-  }
 }
 
 // Person-days at the rate of the household's history, to the nearest liter, or else at the
@@ -59,20 +39,13 @@ pub spec fn estimate_for(household: Household, building: Building) -> Int {
   (2 * history.liters * person_days + history.person_days) / (2 * history.person_days)
 }
 
-// The main meter's liters that no other meter counted.
-pub spec fn unexplained(building: Building) -> Int {
-  building.main_liters
-    - building.households.sum(household => reading_of(household))
-    - if building.common is :metered(liters) { liters } else { 0 }
-}
-
 pub spec fn all_estimated(building: Building) -> Int {
   building.households.sum(household => estimate_for(household, building))
     + if building.common is :estimated(liters) { liters } else { 0 }
 }
 
 pub spec fn cut_to_fit(estimate: Int, building: Building) -> Int {
-  cut_in_proportion(estimate, all_estimated(building), max(unexplained(building), 0))
+  cut_in_proportion(estimate, all_estimated(building), room_of(building))
 }
 
 spec fn cut_in_proportion(estimate: Int, total: Int, room: Int) -> Int {

@@ -51,15 +51,16 @@ pub proof fn extra_use_stays_put(before: Building, after: Building, heavy: Int, 
   if readings(before) returns a
       and readings(after) returns b
       and balance(before) returns was
-      and balance(after) returns now {
+      and balance(after) returns now
+      and Margin(before) returns shared {
     prove only_one_rose(a, b, heavy, extra)
     prove after.households == before.households.with_item_at(heavy, after.households[heavy])
-    prove unexplained(after) == unexplained(before)
-    spec excess = was.excess_liters
-    reconciles_alike(a, b, before.common, before.main_liters, after.main_liters, excess, heavy)
+    prove room_of(after) == room_of(before) and excess_of(after) == excess_of(before)
+    spec excess = shared.excess
+    estimates_fit_alike(a, b, before.common, shared.room, heavy, extra)
     if excess > 0
-        and reconcile(a, before.common, before.main_liters, excess) returns cut_a
-        and reconcile(b, before.common, after.main_liters, excess) returns cut_b {
+        and fit_estimates(a, before.common, shared.room) returns cut_a
+        and fit_estimates(b, before.common, shared.room) returns cut_b {
       totals_agree(a, before)
       totals_agree(b, after)
       prove excess <= cut_a.usages.sum(usage => usage.liters)
@@ -73,23 +74,20 @@ pub proof fn extra_use_stays_put(before: Building, after: Building, heavy: Int, 
   }
 }
 
-proof fn reconciles_alike(
+proof fn estimates_fit_alike(
   a: [Usage],
   b: [Usage],
   common: CommonUse,
-  main_a: Liters,
-  main_b: Liters,
-  excess: Liters,
+  room: Liters,
   heavy: Int,
+  extra: Int,
 ) {
-  require only_one_rose(a, b, heavy, main_b - main_a),
-    a[heavy].source is :meter,
-    b[heavy].source is :meter
-  claim if reconcile(a, common, main_a, excess) returns was
-      and reconcile(b, common, main_b, excess) returns now {
+  require only_one_rose(a, b, heavy, extra), a[heavy].source is :meter, b[heavy].source is :meter
+  claim if fit_estimates(a, common, room) returns was
+      and fit_estimates(b, common, room) returns now {
     now.common_liters == was.common_liters
       and now.leaked_liters == was.leaked_liters
-      and only_one_rose(was.usages, now.usages, heavy, main_b - main_a)
+      and only_one_rose(was.usages, now.usages, heavy, extra)
   }
 
   prove b == a.with_item_at(heavy, b[heavy])
