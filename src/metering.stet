@@ -74,17 +74,7 @@ pub fn balance(building: Building) -> Balance fails Refusal {
     }
   }
 
-  // Estimates count as cut just when the main meter has too little water for them.
-  claim if succeeds and readings(building) returns usages {
-    common = match building.common {
-      :metered(liters) | :estimated(liters) => liters
-    }
-
-    result.estimates_were_cut
-      == (common + usages.sum(usage => usage.liters) - result.excess_liters > building.main_liters)
-  }
-
-  // The same, in terms of the building alone.
+  // Estimates count as cut just when the bill has too little room for them.
   claim if succeeds {
     result.estimates_were_cut == (all_estimated(building) > room_of(building))
   }
@@ -105,12 +95,11 @@ pub fn balance(building: Building) -> Balance fails Refusal {
   proof totals_agree(uncut, building)
   Margin { room, excess, .. } = Margin(building)
   water = fit_estimates(uncut, building.common, room)
-  prove uncut.sum(usage => usage.liters)
-    == uncut.sum(usage => if usage.source is :meter { usage.liters } else { 0 })
-      + uncut.sum(usage => if usage.source is :meter { 0 } else { usage.liters })
+  prove uncut.sum(usage => usage.liters) == read_in(uncut) + estimated_in(uncut)
   Balance { ..water, usages: trimming.trim(water.usages, excess), excess_liters: excess }
 }
 
+// Each household's liters, before any estimate is cut or any meter is trimmed.
 fn readings(building: Building) -> List<Usage> {
   claim succeeds == every household in building.households { is_countable(household, building) }
   claim if fails refusal { is_justified(refusal, building) }
@@ -132,59 +121,6 @@ fn readings(building: Building) -> List<Usage> {
   for position in 0..building.households.size { usages.push(read_or_estimate(building, position)) }
 
   usages
-}
-
-// Estimates that come to more than the room are all cut in proportion, and what they leave of it is
-// a leak.
-fn fit_estimates(usages: [Usage], common: CommonUse, room: Liters) -> Balance {
-  spec read = usages.sum(usage => if usage.source is :meter { usage.liters } else { 0 })
-    + if common is :metered(liters) { liters } else { 0 }
-  spec wanted = usages.sum(usage => if usage.source is :meter { 0 } else { usage.liters })
-    + if common is :estimated(liters) { liters } else { 0 }
-
-  claim never panics
-  claim if trimming.is_untrimmed(usages) { trimming.is_untrimmed(result.usages) }
-  claim result.estimates_were_cut == (wanted > room)
-  claim result.common_liters + result.leaked_liters + result.usages.sum(usage => usage.liters)
-    == read + room
-  claim if common is :estimated(liters) {
-    result.common_liters == cut_in_proportion(liters, wanted, room)
-  }
-
-  claim result.usages.size == usages.size and every at, usage in usages {
-    usage.source is :meter
-      or result.usages[at].liters == cut_in_proportion(usage.liters, wanted, room)
-  }
-
-  (common_metered, common_estimated) = match common {
-    :metered(liters) => (liters, 0)
-    :estimated(liters) => (0, liters)
-  }
-
-  estimated = usages.sum(usage => if usage.source is :meter { 0 } else { i128(usage.liters) })
-    + common_estimated
-  fitted = usages.map(usage => {
-    if usage.source is :meter {
-      usage
-    } else {
-      Usage { ..usage, liters: fit(usage.liters, estimated, room) }
-    }
-  })
-
-  common_fitted = fit(common_estimated, estimated, room)
-  prove common_fitted + fitted.sum(usage => if usage.source is :meter { 0 } else { usage.liters })
-      <= room by {
-    if estimated > room { cuts_fit(usages, fitted, estimated, room) }
-  }
-
-  Balance {
-    common_liters: common_metered + common_fitted,
-    leaked_liters: room
-      - common_fitted
-      - fitted.sum(usage => if usage.source is :meter { 0 } else { usage.liters }),
-    usages: fitted,
-    estimates_were_cut: estimated > room,
-  }
 }
 
 // An estimate never looks at the neighbors' readings. If it did, a heavy user could raise it, and
@@ -211,6 +147,59 @@ fn read_or_estimate(building: Building, position: Size) -> Usage {
 
   liters = Liters.of(estimate) else fail Refusal.estimate_too_large(household.name)
   Usage { position, floor, person_days, liters, source }
+}
+
+// Estimates that come to more than the room are all cut in proportion, and what they leave of it is
+// a leak.
+fn fit_estimates(usages: [Usage], common: CommonUse, room: Liters) -> Balance {
+  spec read = read_in(usages) + if common is :metered(liters) { liters } else { 0 }
+  spec wanted = estimated_in(usages) + if common is :estimated(liters) { liters } else { 0 }
+
+  claim never panics
+  claim if trimming.is_untrimmed(usages) { trimming.is_untrimmed(result.usages) }
+  claim result.estimates_were_cut == (wanted > room)
+  claim result.common_liters + result.leaked_liters + result.usages.sum(usage => usage.liters)
+    == read + room
+  claim if common is :estimated(liters) {
+    result.common_liters == cut_in_proportion(liters, wanted, room)
+  }
+
+  claim result.usages.size == usages.size and every at, usage in usages {
+    usage.source is :meter
+      or result.usages[at].liters == cut_in_proportion(usage.liters, wanted, room)
+  }
+
+  (common_metered, common_estimated) = match common {
+    :metered(liters) => (liters, 0)
+    :estimated(liters) => (0, liters)
+  }
+
+  estimated = estimated_liters(usages) + common_estimated
+  fitted = usages.map(usage => {
+    if usage.source is :meter {
+      usage
+    } else {
+      Usage { ..usage, liters: fit(usage.liters, estimated, room) }
+    }
+  })
+
+  common_fitted = fit(common_estimated, estimated, room)
+  prove common_fitted + estimated_in(fitted) <= room by {
+    if estimated > room { cuts_fit(usages, fitted, estimated, room) }
+  }
+
+  Balance {
+    common_liters: common_metered + common_fitted,
+    leaked_liters: Liters(room - common_fitted - estimated_liters(fitted)),
+    usages: fitted,
+    estimates_were_cut: estimated > room,
+  }
+}
+
+fn estimated_liters(usages: [Usage]) -> i128 {
+  claim result == estimated_in(usages)
+
+  usages.sum(usage => if usage.source is :meter { 0 } else { i128(usage.liters) })
 }
 
 // Cuts one of several estimates that add up to `total`, so that together they fit in `room`.

@@ -110,7 +110,7 @@ pub proof fn tolerance_changes_no_answer(before: Building, after: Building) {
     now == was and now.excess_liters is none
   }
 
-  metering.costs_change_no_liters(before, after)
+  metering.same_water_same_balance(before, after)
   if divide(before) returns was and divide(after) returns now {
     prove was.shares.size == before.households.size and now.shares.size == was.shares.size
     prove every at in 0..was.shares.size { now.shares[at] == was.shares[at] } by {
@@ -133,7 +133,7 @@ pub proof fn other_pumps_change_nothing(before: Building, after: Building, at: I
     now.shares[at] == was.shares[at]
   }
 
-  metering.costs_change_no_liters(before, after)
+  metering.same_water_same_balance(before, after)
   if divide(before) returns was
       and divide(after) returns now
       and metering.balance(before) returns water
@@ -171,7 +171,7 @@ pub proof fn unreached_tiers_change_nothing(before: Building, after: Building, a
     }
   }
 
-  metering.costs_change_no_liters(before, after)
+  metering.same_water_same_balance(before, after)
   if divide(before) returns was
       and divide(after) returns now
       and metering.balance(before) returns water

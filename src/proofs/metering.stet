@@ -71,6 +71,14 @@ spec fn is_uncut(usage: Usage, household: Household, building: Building) -> Bool
   }
 }
 
+spec fn read_in(usages: [Usage]) -> Int {
+  usages.sum(usage => if usage.source is :meter { usage.liters } else { 0 })
+}
+
+spec fn estimated_in(usages: [Usage]) -> Int {
+  usages.sum(usage => if usage.source is :meter { 0 } else { usage.liters })
+}
+
 // Each cut is rounded down, so together they take no more than their part of `room`.
 proof fn cuts_fit(usages: [Usage], fitted: [Usage], total: Int, room: Int) {
   require fitted.size == usages.size, total > 0, room >= 0
@@ -79,9 +87,7 @@ proof fn cuts_fit(usages: [Usage], fitted: [Usage], total: Int, room: Int) {
       and (usage.source is :meter or fitted[at].liters == usage.liters * room / total)
   }
 
-  spec estimated = usages.sum(usage => if usage.source is :meter { 0 } else { usage.liters })
-  claim fitted.sum(usage => if usage.source is :meter { 0 } else { usage.liters }) * total
-    <= estimated * room
+  claim estimated_in(fitted) * total <= estimated_in(usages) * room
 
   if usages.size > 0 {
     cuts_fit(usages[..usages.size - 1], fitted[..usages.size - 1], total, room)
@@ -91,8 +97,7 @@ proof fn cuts_fit(usages: [Usage], fitted: [Usage], total: Int, room: Int) {
 proof fn totals_agree(usages: [Usage], building: Building) {
   require usages.size == building.households.size
   require every at, household in building.households { is_uncut(usages[at], household, building) }
-  claim usages.sum(usage => if usage.source is :meter { usage.liters } else { 0 })
-    == building.households.sum(household => reading_of(household))
-  claim usages.sum(usage => if usage.source is :meter { 0 } else { usage.liters })
+  claim read_in(usages) == building.households.sum(household => reading_of(household))
+  claim estimated_in(usages)
     == building.households.sum(household => estimate_for(household, building))
 }

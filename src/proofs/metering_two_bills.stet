@@ -125,7 +125,13 @@ pub proof fn unread_use_is_a_leak(before: Building, after: Building) {
     now.common_liters == was.common_liters and now.usages == was.usages
   }
 
-  if readings(before) returns a and readings(after) returns b { prove a == b }
+  if readings(before) returns a and readings(after) returns b {
+    prove a == b
+    totals_agree(a, before)
+    totals_agree(b, after)
+    prove room_of(after) >= room_of(before) and excess_of(after) <= excess_of(before)
+    prove all_estimated(after) == all_estimated(before)
+  }
 }
 
 // The two differ only in their tariffs, pumps and tolerances.
@@ -137,7 +143,9 @@ pub spec fn have_same_water(a: Building, b: Building) -> Bool {
     and a.households == b.households
 }
 
-pub proof fn costs_change_no_liters(before: Building, after: Building) {
+// Tariffs and pumps change nobody's liters, and a tolerance only decides whether a bill is
+// accepted.
+pub proof fn same_water_same_balance(before: Building, after: Building) {
   require have_same_water(before, after)
   claim if balance(before) returns was and balance(after) returns now { now == was }
 }
