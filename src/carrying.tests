@@ -56,7 +56,7 @@ test "after missed readings, an opening that's the last known one is left out, a
 
   (_, ended) = carry_alone(open + [read_at("A", 900, 950)])
   expect ended.map(stretch => (stretch.liters, stretch.places.size)) == [(50, 3)]
-  expect carry_alone(open + [read_at("A", 901)]) fails Mistake.opening_too_high("A", 900)
+  expect carry_alone(open + [read_at("A", 901)]) fails BadReading.opening_too_high("A", 900)
 }
 
 test "any opening starts afresh after a closing, or if no reading is known" {
@@ -86,8 +86,6 @@ test "an entered history counts for its own bill only" {
 
 test "a meter can't run backward from a carried opening, or over a stretch" {
   lower = read_at("A", closing: 9)
-  expect carry_alone([read_at("A", 0, 10), lower]) fails Mistake.in_building(
-    :meter_ran_backward("A")
-  )
-  expect carry_alone([read_at("A", 10), lower]) fails Mistake.in_building(:meter_ran_backward("A"))
+  expect carry_alone([read_at("A", 0, 10), lower]) fails BadReading.ran_backward("A")
+  expect carry_alone([read_at("A", 10), lower]) fails BadReading.ran_backward("A")
 }

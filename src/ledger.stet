@@ -4,7 +4,7 @@ pub module
 
 import ./billing
 import ./building { Building, Refusal, is_same_bill, lists_all_of }
-import ./carrying { Meters, Stretch }
+import ./carrying { BadReading, Meters, Stretch }
 import ./margin { Margin }
 import ./names
 import ./spreading { Span }
@@ -74,7 +74,7 @@ pub fn Ledger.with_bill(take self, entered: Building) -> Ledger fails Mistake {
 
   at = @bills.size
   var bill = copy entered
-  ended = @meters.carry(edit bill, at)
+  ended = @meters.carry(edit bill, at) catch reading { fail mistake_of(reading) }
   unspread = Margin(bill) catch refusal { fail Mistake.in_building(refusal) }
   @bills.push(bill)
   @margins.push(Margins { unspread, now: unspread })
@@ -91,6 +91,13 @@ pub fn Ledger.with_bill(take self, entered: Building) -> Ledger fails Mistake {
   @spread_positions = ended.map(stretch => stretch.places[stretch.places.size - 1].position)
   @unbilled_liters = Liters.of(unbilled) else fail Mistake.sum_too_large
   self
+}
+
+fn mistake_of(reading: BadReading) -> Mistake {
+  match reading {
+    :opening_too_high(name, last_known) => :opening_too_high(name, last_known)
+    :ran_backward(name) => :in_building(:meter_ran_backward(name))
+  }
 }
 
 fn check_follows(bill: Building, previous: Building) {

@@ -139,6 +139,15 @@ test "a building's own mistakes are found once its readings are carried" {
   }) fails Mistake.in_building(:pump_serves_nobody(0))
 }
 
+test "a reading that can't follow the last known one is the bill's mistake" {
+  ledger = ledger_of([nth_bill(0, 10, [read_at("A", 5)])])
+  higher = nth_bill(1, 10, [read_at("A", 6)])
+  expect ledger.with_bill(higher) fails Mistake.opening_too_high("A", 5)
+
+  backward = nth_bill(1, 10, [read_at("A", closing: 4)])
+  expect ledger.with_bill(backward) fails Mistake.in_building(:meter_ran_backward("A"))
+}
+
 test "an estimate that's too large is no mistake in the bill where its stretch ends" {
   ledger = ledger_of([nth_bill(0, 10, [read_at("A", 0)])])
   unread = Household {
