@@ -1,132 +1,6 @@
 // These tests run the real main on a simulated machine.
 import server/scenarios { CommandResult, run_command }
-
-const tower: [u8] = embed "../examples/tower.json"
-const two_months: [u8] = embed "../examples/two_months.json"
-
-fn with_tool(scene: fn()) {
-  scenarios.run(main, autostart: false, files: [("tower.json", tower.utf8_lossy())], scene)
-}
-
-fn run_changed(from: Str, to: Str) -> CommandResult {
-  run_command("-", input: tower.utf8_lossy().replace(from, to))
-}
-
-fn refusal(message: Str) -> CommandResult {
-  CommandResult { exit_code: 1, stderr: "one-meter: {message}\n" }
-}
-
-test "the example's shares are printed as a table" with scenarios {
-  expected = """
-    Household  Reading              Liters   Water  Common  Leaks  Standing  Pumping   Total
-    1A         meter                 3,200    3.84    0.46   0.62      4.16     0.00    9.08
-    1B         meter                14,500   26.84    1.85   1.59      4.17     0.00   34.45
-    2A         estimate (history)    7,800   10.39    0.92   1.59      4.17     2.12   19.19
-    2B         meter                 3,900    4.68    0.46   0.62      4.16     1.06   10.98
-    3A         estimate (standard)  13,500   24.39    1.39   1.59      4.17     5.40   36.94
-    3B         meter                41,000  160.80    0.92  12.90      4.17    16.42  195.21
-    All                             83,900  230.94    6.00  18.91     25.00    25.00  305.85
-
-    Common use was 5,000 liters, and leaks took 3,100 liters.
-    """
-
-  with_tool(() => {
-    expect run_command("tower.json") == CommandResult { stdout: "{expected}\n" }
-    expect run_command("tower.json --places 0").stdout.contains(" 30,585\n")
-    expect run_changed("92000", "80000").stdout.ends_with("were cut to fit the main meter.\n")
-  })
-}
-
-test "a resident's slip has only their own share" with scenarios {
-  expected = """
-    2A, floor 2, 60 person-days
-    Used 7,800 liters, by estimate (history)
-
-    Water     10.39
-    Common     0.92
-    Leaks      1.59
-    Standing   4.17
-    Pumping    2.12
-    Total     19.19
-
-    The building's bill was 305.85.
-    Common use was 5,000 liters, and leaks took 3,100 liters.
-    """
-
-  with_tool(() => {
-    expect run_command("tower.json --for 2a") == CommandResult { stdout: "{expected}\n" }
-    share = json.decode_strict<billing.Share>(run_command("tower.json --for 2A --json").stdout)
-    expect (share.name, share.total) == ("2A", 1919)
-    expect run_command("tower.json --for 9Z") == refusal("no household is named 9Z")
-  })
-}
-
-test "the JSON output is the library's statement" with scenarios {
-  with_tool(() => {
-    expect json.decode_strict<billing.Statement>(run_command("tower.json --json").stdout)
-      == billing.divide(json.decode<Building>(tower))
-  })
-}
-
-test "a mistake in the building is explained" with scenarios {
-  with_tool(() => {
-    unordered = `"tariff": each tier must start above the one before, and cost no less`
-    expect run_changed("610", "6") == refusal(unordered)
-    expect run_changed("70000", "40000") == refusal(unordered)
-    expect run_changed(`"above_liters": 0`, `"above_liters": 1`)
-      == refusal(`"tariff": the first tier must start at 0 liters`)
-    expect run_changed("92000", "-9") == refusal(`"main_liters": must be at least 0`)
-    expect run_changed("06-30", "05-30") == refusal(`"period": a period can't end before it starts`)
-    expect run_changed("1B", " ") == refusal(`"households[1]": a household needs a name`)
-    expect run_changed("1B", "1a") == refusal("1a is listed twice")
-    expect run_changed("213600", "5") == refusal("1A's closing reading is below its opening one")
-    expect run_changed(`"floor": 3`, `"floor": 4`)
-      == refusal("no household is on the floors that pump 2 serves")
-    expect run_changed("92000", "9")
-      == refusal("the building's own meters add up to 67600 liters, but the main meter has only 9")
-
-    most = Int.max_value()
-    expect run_changed(`8060, "person_days": 62`, "{most}, \"person_days\": 1")
-      == refusal("the estimate for 2A is too large to count")
-    expect run_changed("2500", "{most}") == refusal("the bill is too large to count")
-    expect run_changed(`"lowest_floor": 2`, `"lowest_floor": 4`)
-      == refusal(`"pumps[0]": a pump's lowest floor can't be above its highest`)
-    expect run_changed(`"person_days": 62`, `"person_days": 0`)
-      == refusal(`"households[2].history": a history needs at least one person-day`)
-  })
-}
-
-test "a misspelled field isn't taken for a missing reading" with scenarios {
-  with_tool(() => {
-    expect run_changed("closing", "closng")
-      == refusal(`"households[0]": line 18: closng isn't allowed here. Did you mean closing?`)
-  })
-}
-
-test "a file that can't be read exits with 2" with scenarios {
-  with_tool(() => {
-    expect run_command("x")
-      == CommandResult { exit_code: 2, stderr: "one-meter: \"x\": no such file or folder\n" }
-  })
-}
-
-test "a wrong option exits with 2, and prints no shares" with scenarios {
-  with_tool(() => {
-    for arguments in ["", "tower.json --fro 2A", "tower.json --places many"] {
-      answer = run_command(arguments)
-      expect (answer.exit_code, answer.stdout) == (2, "")
-    }
-  })
-}
-
-test "damaged input is divided or refused, without a panic" (position: u16, new_byte: u8?) {
-  var input = copy tower
-  index = Int(position) % input.size
-  if new_byte is some(byte) { input[index] = byte } else { input.truncate(index) }
-  building = json.decode_strict<Building>(input) catch _ { return }
-  statement = billing.divide(building) catch _ { return }
-  expect report.overview(statement, 2).starts_with("Household")
-}
+import ./command/running { printed, refusal, tower, two_months, with_tool }
 
 // June's bill for a building with 2,000 liters of common use, whose tiers start at 10 and 20 m³.
 fn small_building(main_liters: Int, households: [Text], pumps: Str = "") -> Text {
@@ -144,8 +18,6 @@ fn flat(floor: Int, residents: Int, liters: Int? = none) -> Text {
   readings = liters.map(used => ", \"opening\": 1000, \"closing\": {1000 + used}") else ""
   "\{\"name\": \"{floor}A\", \"floor\": {floor}, \"residents\": {residents}{readings}}"
 }
-
-fn printed(lines: Str) -> CommandResult { CommandResult { stdout: "{lines}\n" } }
 
 test "an unread neighbor who takes more doesn't raise the example's Water" with scenarios {
   with_tool(() => {
@@ -856,60 +728,5 @@ test "a stretch takes the tolerance that excesses have left, and not a liter mor
       "bill 2: 1A's meter counted 601 liters since it was last read, "
         + "but those periods have room for only 0"
     )
-  })
-}
-
-const needs_settle = "the input is a list of bills, and not one bill, so add --settle"
-const needs_no_settle = "the input is one bill, and not a list of bills, so leave out --settle"
-
-test "forgetting --settle, or giving it for one bill, is explained" with scenarios {
-  with_tool(() => {
-    expect run_command("-", input: two_months.utf8_lossy()) == refusal(needs_settle)
-    expect run_command("tower.json --settle") == refusal(needs_no_settle)
-  })
-}
-
-test "--settle is advised just for a list, and advised against just for an object" (
-  sample: json.Sample,
-) with scenarios {
-  value = json.encode(sample.tree())
-  with_tool(() => {
-    for input in [value, " \n[{value}]", "\u{feff}\{\"period\": {value}}"] {
-      opener = input.trim_prefix("\u{feff}").trim()[0]
-      alone = run_command("-", input: input)
-      settled = run_command("- --settle", input: input)
-      expect (alone == refusal(needs_settle)) == (opener == '[')
-      expect (settled == refusal(needs_no_settle)) == (opener == '{')
-      expect alone != refusal(needs_no_settle) and settled != refusal(needs_settle)
-    }
-  })
-}
-
-test "input that isn't JSON is said to be that, with or without --settle" with scenarios {
-  with_tool(() => {
-    expect run_command(each("-", "- --settle"), input: each("[", "\{"))
-      == refusal("must be JSON, but ends too soon")
-  })
-}
-
-test "a repeated --for or --places is refused by name, and prints no slip" with scenarios {
-  (arguments, option) = each(
-    ("--for 1A --for 2A", "--for"),
-    ("--for=1A --json --for 1A", "--for"),
-    ("--places 0 --for 1A --places 2", "--places"),
-  )
-
-  with_tool(() => {
-    answer = run_command("tower.json {arguments}")
-    expect (answer.exit_code, answer.stdout) == (2, "")
-    expect answer.stderr.contains("{option} was given twice")
-  })
-}
-
-test "a flag may be repeated, since that can't change what it means" with scenarios {
-  input = two_months.utf8_lossy()
-  with_tool(() => {
-    expect run_command("- --settle --json --settle --json", input: input)
-      == CommandResult { stdout: run_command("- --settle --json", input: input).stdout }
   })
 }
