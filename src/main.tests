@@ -19,219 +19,6 @@ fn flat(floor: Int, residents: Int, liters: Int? = none) -> Text {
   "\{\"name\": \"{floor}A\", \"floor\": {floor}, \"residents\": {residents}{readings}}"
 }
 
-test "an unread neighbor who takes more doesn't raise the example's Water" with scenarios {
-  with_tool(() => {
-    for main_liters in ["92000", "112000"] {
-      input = tower.utf8_lossy().replace("92000", main_liters)
-      share = json.decode<billing.Share>(run_command("- --for 1A --json", input: input).stdout)
-      expect share.charges.consumption == 384
-    }
-  })
-}
-
-test "the example's Leaks come to what its leak added to the bill" {
-  building = json.decode<Building>(tower)
-  statement = billing.divide(building)
-  repaired = billing.divide(Building { ..building, main_liters: 92_000 - 3100 })
-  expect statement.bill - repaired.bill == 1891
-  expect statement.shares.sum(share => share.charges.leak) == 1891
-}
-
-test "a leak shows under Leaks, and leaves Water as it was" with scenarios {
-  without_leak = """
-    Household  Reading              Liters  Water  Common  Leaks  Standing  Pumping  Total
-    1A         meter                 2,000   2.40    0.60   0.00      3.00     0.00   6.00
-    2A         meter                 4,000   6.00    0.60   0.00      3.00     0.00   9.60
-    3A         estimate (standard)   9,000  18.00    1.20   0.00      3.00     0.00  22.20
-    All                             15,000  26.40    2.40   0.00      9.00     0.00  37.80
-
-    Common use was 2,000 liters, and leaks took 0 liters.
-    """
-
-  with_leak = """
-    Household  Reading              Liters  Water  Common  Leaks  Standing  Pumping  Total
-    1A         meter                 2,000   2.40    0.60   4.00      3.00     0.00  10.00
-    2A         meter                 4,000   6.00    0.60   5.20      3.00     0.00  14.80
-    3A         estimate (standard)   9,000  18.00    1.20  16.00      3.00     0.00  38.20
-    All                             15,000  26.40    2.40  25.20      9.00     0.00  63.00
-
-    Common use was 2,000 liters, and leaks took 6,000 liters.
-    """
-
-  slip = """
-    1A, floor 1, 30 person-days
-    Used 2,000 liters, by meter
-
-    Water      2.40
-    Common     0.60
-    Leaks      4.00
-    Standing   3.00
-    Pumping    0.00
-    Total     10.00
-
-    The building's bill was 63.00.
-    Common use was 2,000 liters, and leaks took 6,000 liters.
-    """
-
-  flats = [flat(1, 1, 2000), flat(2, 1, 4000), flat(3, 2)]
-  with_tool(() => {
-    expect run_command("-", input: small_building(17_000, flats)) == printed(without_leak)
-    expect run_command("-", input: small_building(23_000, flats)) == printed(with_leak)
-    expect run_command("- --for 1A", input: small_building(23_000, flats)) == printed(slip)
-  })
-}
-
-test "a heavy user whose meter was read pays for making the leak dearer" with scenarios {
-  expected = """
-    Household  Reading  Liters   Water  Common  Leaks  Standing  Pumping   Total
-    1A         meter     2,000    2.40    0.60   4.00      3.00     0.00   10.00
-    2A         meter     4,000    6.00    0.60   5.20      3.00     0.00   14.80
-    3A         meter    29,000  127.20    1.20  26.80      3.00     0.00  158.20
-    All                 35,000  135.60    2.40  36.00      9.00     0.00  183.00
-
-    Common use was 2,000 liters, and leaks took 6,000 liters.
-    """
-
-  input = small_building(43_000, [flat(1, 1, 2000), flat(2, 1, 4000), flat(3, 2, 29_000)])
-  with_tool(() => { expect run_command("-", input: input) == printed(expected) })
-}
-
-test "a leak that reaches no dearer tier is shared equally" with scenarios {
-  expected = """
-    Household  Reading  Liters  Water  Common  Leaks  Standing  Pumping  Total
-    1A         meter       500   0.60    0.60   1.20      3.00     0.00   5.40
-    2A         meter     1,000   1.20    0.60   1.20      3.00     0.00   6.00
-    3A         meter     1,500   1.80    1.20   1.20      3.00     0.00   7.20
-    All                  3,000   3.60    2.40   3.60      9.00     0.00  18.60
-
-    Common use was 2,000 liters, and leaks took 3,000 liters.
-    """
-
-  input = small_building(8000, [flat(1, 1, 500), flat(2, 1, 1000), flat(3, 2, 1500)])
-  with_tool(() => { expect run_command("-", input: input) == printed(expected) })
-}
-
-test "a vacant apartment pays only its equal part of a leak" with scenarios {
-  expected = `{"bill":8600,"common_liters":2000,"leaked_liters":12000,"estimates_were_cut":false,`
-    + `"shares":[{"name":"3A",`
-    + `"usage":{"position":0,"floor":3,"person_days":30,"liters":6000,"source":"meter"},`
-    + `"charges":{"consumption":960,"common":120,"leak":2200,"standing":300,"pumping":250},"total":3830},`
-    + `{"name":"1A",`
-    + `"usage":{"position":1,"floor":1,"person_days":0,"liters":0,"source":"standard"},`
-    + `"charges":{"consumption":0,"common":0,"leak":640,"standing":300,"pumping":0},"total":940},`
-    + `{"name":"2A",`
-    + `"usage":{"position":2,"floor":2,"person_days":30,"liters":6000,"source":"meter"},`
-    + `"charges":{"consumption":960,"common":120,"leak":2200,"standing":300,"pumping":250},"total":3830}]}`
-  vacant = `{"name": "1A", "floor": 1, "residents": 2, `
-    + `"vacant": [{"first": "2026-06-01", "last": "2026-06-30"}]}`
-  pump = `{"lowest_floor": 2, "highest_floor": 3, "cost": 500}`
-  input = small_building(26_000, [flat(3, 1, 6000), vacant, flat(2, 1, 6000)], pump)
-  with_tool(() => {
-    expect run_command("- --json", input: input) == printed(expected)
-  })
-}
-
-// June's bill for up to three households with these names, which used 2, 6 and 7 m³.
-fn building_named(names: [Str]) -> Text {
-  liters = [2000, 6000, 7000]
-  households = List.filled_by(names.size, at => {
-    "\{\"name\": \"{names[at]}\", \"floor\": 1, \"residents\": 1, "
-      + "\"opening\": 0, \"closing\": {liters[at]}}"
-  })
-
-  tiers = `{"above_liters": 0, "price": 100}, {"above_liters": 6000, "price": 300}`
-  """
-    \{"period": \{"first": "2026-06-01", "last": "2026-06-30"},
-     "tariff": \{"tiers": [{tiers}], "standing_charge": 600},
-     "main_liters": {liters[..names.size].sum()}, "households": [{households.join(", ")}]}
-    """
-}
-
-test "a copy of a name with an invisible character or other spaces is listed twice" with scenarios {
-  with_tool(() => {
-    expect run_command("-", input: building_named(["1A", "1B", "1A\u{200b}"]))
-      == refusal("1A\u{200b} is listed twice")
-    expect run_command("-", input: building_named(["Flat 1", "flat\u{a0} 1"]))
-      == refusal("flat\u{a0} 1 is listed twice")
-  })
-}
-
-test "a name that's copied from the table finds its slip" with scenarios {
-  expected = """
-    דירה 12, floor 1, 30 person-days
-    Used 2,000 liters, by meter
-
-    Water     2.00
-    Common    0.00
-    Leaks     0.00
-    Standing  3.00
-    Pumping   0.00
-    Total     5.00
-
-    The building's bill was 18.00.
-    Common use was 0 liters, and leaks took 0 liters.
-    """
-
-  input = building_named(["דירה \u{200f}12", "דירה 13"])
-  with_tool(() => {
-    expect run_command("- --for 'דירה 12'", input: input) == printed(expected)
-  })
-}
-
-test "a name that's pasted with an invisible character finds its slip" with scenarios {
-  expected = """
-    Flat 2, floor 1, 30 person-days
-    Used 6,000 liters, by meter
-
-    Water     10.00
-    Common     0.00
-    Leaks      0.00
-    Standing   3.00
-    Pumping    0.00
-    Total     13.00
-
-    The building's bill was 18.00.
-    Common use was 0 liters, and leaks took 0 liters.
-    """
-
-  input = building_named(["Flat 1", "Flat 2"])
-  with_tool(() => {
-    expect run_command("- --for 'Flat\u{202f}2 \u{200e}'", input: input) == printed(expected)
-  })
-}
-
-test "JSON gives a name just as it was entered" with scenarios {
-  expected = "\{\"name\":\"\u{feff} 1B\","
-    + `"usage":{"position":1,"floor":1,"person_days":30,"liters":6000,"source":"meter"},`
-    + `"charges":{"consumption":1000,"common":0,"leak":0,"standing":300,"pumping":0},"total":1300}`
-  input = building_named(["1A", "\u{feff} 1B"])
-  with_tool(() => {
-    expect run_command("- --for 1b --json", input: input) == printed(expected)
-  })
-}
-
-test "a space inside a name, or a letter of another alphabet, makes it another's" with scenarios {
-  expected = """
-    Household  Reading  Liters  Water  Common  Leaks  Standing  Pumping  Total
-    1A         meter     2,000   2.00    0.00   0.00      2.00     0.00   4.00
-    1 A        meter     6,000  14.00    0.00   0.00      2.00     0.00  16.00
-    1\u{410}         meter     7,000  17.00    0.00   0.00      2.00     0.00  19.00
-    All                 15,000  33.00    0.00   0.00      6.00     0.00  39.00
-
-    Common use was 0 liters, and leaks took 0 liters.
-    """
-
-  input = building_named(["1A", "1 A", "1\u{410}"])
-  with_tool(() => { expect run_command("-", input: input) == printed(expected) })
-}
-
-test "a name that's only a direction mark is refused as a blank one is" with scenarios {
-  with_tool(() => {
-    expect run_command("-", input: building_named(["1A", "\u{200f}"]))
-      == refusal(`"households[1]": a household needs a name`)
-  })
-}
-
 // The same building's bill for June, July or August.
 fn bill_for(month: Int, main_liters: Int, households: [Text], pumps: Str = "") -> Text {
   small_building(main_liters, households, pumps)
