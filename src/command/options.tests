@@ -1,6 +1,7 @@
 // The command's options, and its exit codes when they're wrong.
 import json
 import server/scenarios { CommandResult, run_command }
+import ./bills { Bill, flat, run_bill }
 import ./running { refusal, two_months, with_tool }
 
 test "a file that can't be read exits with 2" with scenarios {
@@ -41,6 +42,18 @@ test "a flag may be repeated, since that can't change what it means" with scenar
   })
 }
 
+const one_bill = Bill {
+  main_liters: 23_000,
+  common: :metered(2000),
+  households: [flat("1A", 1000, 3000), flat("2A", 1000, 5000), flat("3A", 1000, residents: 2)],
+}
+
+test "--for a name that no household has exits with 1" with scenarios {
+  with_tool(() => {
+    expect run_bill(one_bill, "--for 9Z") == refusal("no household is named 9Z")
+  })
+}
+
 const needs_settle = "the input is a list of bills, and not one bill, so add --settle"
 const needs_no_settle = "the input is one bill, and not a list of bills, so leave out --settle"
 
@@ -48,6 +61,7 @@ test "forgetting --settle, or giving it for one bill, is explained" with scenari
   with_tool(() => {
     expect run_command("-", input: two_months.utf8_lossy()) == refusal(needs_settle)
     expect run_command("tower.json --settle") == refusal(needs_no_settle)
+    expect run_bill(one_bill, "--settle") == refusal(needs_no_settle)
   })
 }
 

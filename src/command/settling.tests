@@ -238,6 +238,23 @@ test "an opening that repeats the last known reading still settles the estimate"
   with_tool(() => { expect run_settle(bills) == printed(expected) })
 }
 
+test "a lower opening after a missed reading is a new meter, and settles nothing" with scenarios {
+  expected = """
+    Household  Reading  Liters  Water  Common  Leaks  Standing  Pumping  Total  Settled    Due
+    1A         meter     2,000   2.40    0.60   0.00      3.00     0.00   6.00     0.00   6.00
+    2A         meter     4,000   6.00    0.60   0.00      3.00     0.00   9.60     0.00   9.60
+    3A         meter     9,000  18.00    1.20   0.00      3.00     0.00  22.20     0.00  22.20
+    All                 15,000  26.40    2.40   0.00      9.00     0.00  37.80     0.00  37.80
+
+    Common use was 2,000 liters, and leaks took 0 liters.
+    """
+
+  next = Bill { ..july_where_3a_reads(999, 9999), main_liters: 17_000 }
+  with_tool(() => {
+    expect run_settle([june_without_3a, next]) == printed(expected)
+  })
+}
+
 test "a higher opening after a missed reading is refused, with what to do" with scenarios {
   with_tool(() => {
     expect run_settle([june_without_3a, july_where_3a_reads(16_000, 31_500)]) == refusal(

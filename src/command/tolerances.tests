@@ -37,6 +37,43 @@ test "meters that are a little over the main one are trimmed to fit" with scenar
   with_tool(() => { expect run_bill(bill) == printed(expected) })
 }
 
+test "what a light user's liters can't cover is trimmed off the others" with scenarios {
+  expected = """
+    Household  Reading  Liters  Water  Common  Leaks  Standing  Pumping  Total
+    1A         meter         0   0.00    0.60   0.00      3.00     0.00   3.60
+    2A         meter     6,000   9.60    0.60   0.00      3.00     0.00  13.20
+    3A         meter    12,000  24.00    1.20   0.00      3.00     0.00  28.20
+    All                 18,000  33.60    2.40   0.00      9.00     0.00  45.00
+
+    Common use was 2,000 liters, and leaks took 0 liters.
+    The meters were 1,000 liters over the main one, and were trimmed to fit.
+    """
+
+  bill = Bill {
+    main_liters: 20_000,
+    common: :metered(2000),
+    tolerance_percent: 5,
+    households: [flat("1A", 0, 100), flat("2A", 0, 6450), flat("3A", 0, 12_450, residents: 2)],
+  }
+
+  with_tool(() => { expect run_bill(bill) == printed(expected) })
+}
+
+test "common use that's over the main meter by itself is refused" with scenarios {
+  bill = Bill {
+    main_liters: 1000,
+    common: :metered(1010),
+    tolerance_percent: 2,
+    households: [flat("1A", 0, 0)],
+  }
+
+  with_tool(() => {
+    expect run_bill(bill) == refusal(
+      "the building's own meters add up to 1010 liters, but the main meter has only 1000"
+    )
+  })
+}
+
 test "a slip says that the meters were trimmed, after the estimate that was cut" with scenarios {
   expected = """
     2A, floor 2, 30 person-days
