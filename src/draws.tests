@@ -166,3 +166,15 @@ pub fn run_with_tolerances(seed: u64) -> List<Building> {
 
   bills
 }
+
+// Runs `check`, which returns the cases that it came across, on each of the first `seeds` seeds.
+// Each of `wanted` has to come up at least ten times, and no other case at all.
+pub fn expect_to_reach<Case: Key + Copy>(wanted: [Case], seeds: Int, check: fn(u64) -> List<Case>) {
+  var reached = List<Case>()
+  for seed in 0..seeds { reached.append(check(u64(seed))) }
+
+  too_rare = wanted.filter(case => reached.count(each => each == case) < 10)
+  unexpected = Set.of(reached).keys().filter(case => not wanted.has(case))
+  expect too_rare == []
+  expect unexpected == []
+}

@@ -2,7 +2,9 @@
 // library's functions, so that a slip in one of those can't hide in both.
 import ./billing { Charges, Share, Statement, divide }
 import ./building { Building, Household, Pump }
-import ./draws { building_with_excess, metered_liters, sound_building, with_unread }
+import ./draws {
+  building_with_excess, expect_to_reach, metered_liters, sound_building, with_unread,
+}
 import ./metering { Source, Usage }
 import ./period { Period }
 import ./tariff { Tariff }
@@ -233,75 +235,91 @@ test "a sound building gets the plain model's statement, to the liter and the co
   expect divide(building) == statement_of(building)
 }
 
-test "so do 3,000 fixed ones, which reach each of the finer rules" {
-  var seen = Map<Text, Int>()
-  for seed in 0..3000 {
-    building = sound_building(u64(seed))
-    statement = statement_of(building)
-    expect divide(building) == statement
-    for rule in rules_reached(building, statement) { seen.increment(rule) }
-  }
-
-  expect seen.size == 8
-  expect seen.filter((_, times) => times < 10).size == 0
-}
-
-test "so does a building with an excess" (seed: u64) {
+test "a building with an excess gets the plain model's statement" (seed: u64) {
   building = building_with_excess(seed)
   expect divide(building) == statement_of(building)
 }
 
-test "so does one with an excess and some households that weren't read" (seed: u64) {
+test "a building with an excess and unread households gets the plain model's statement" (
+  seed: u64,
+) {
   building = with_unread(building_with_excess(seed), seed)
   expect divide(building) == statement_of(building)
 }
 
-test "so do 3,000 fixed ones with an excess, which reach each of the rules for trimming" {
-  var seen = Map<Text, Int>()
-  for seed in 0..3000 {
-    building = building_with_excess(u64(seed))
+test "3,000 fixed buildings get the plain model's statements, and reach each of the finer rules" {
+  expect_to_reach(FinerRule.all, 3000, seed => {
+    building = sound_building(seed)
     statement = statement_of(building)
     expect divide(building) == statement
-    if statement.excess_liters is none { continue }
-    if statement.estimates_were_cut { seen.increment("common use is cut") }
-    if excess(building) == tolerance(building) { seen.increment("all of the tolerance") }
-
-    usages = statement.shares.map(share => share.usage)
-    if usages.all(usage => usage.liters == 0) { seen.increment("nothing is left") }
-    if usages.any(a => usages.any(b => a.trimmed_liters + 1 < b.trimmed_liters)) {
-      seen.increment("a light user can't cover its part")
-    }
-
-    if usages.any(
-      a => usages.any(b => a.liters + 1 == b.liters and a.trimmed_liters == b.trimmed_liters + 1)
-    ) {
-      seen.increment("an odd liter in a tie")
-    }
-  }
-
-  expect seen.size == 5
-  expect seen.filter((_, times) => times < 10).size == 0
+    finer_rules(building, statement)
+  })
 }
 
-fn rules_reached(building: Building, statement: Statement) -> List<Str> {
+type FinerRule =
+  | common_use_is_cut
+  | cut_loses_liters
+  | estimates_fit
+  | estimates_just_fit
+  | nobody_is_home
+  | tie
+  | idle_pump
+  | only_some_pumps_serve_a_floor
+
+fn finer_rules(building: Building, statement: Statement) -> List<FinerRule> {
   usages = statement.shares.map(share => share.usage)
   was_cut = statement.estimates_were_cut
-  var rules = List<Str>()
-  if was_cut and building.common is :estimated(_) { rules.push("common use is cut") }
-  if was_cut and statement.leaked_liters > 0 { rules.push("a cut loses some liters") }
+  var rules = List<FinerRule>()
+  if was_cut and building.common is :estimated(_) { rules.push(:common_use_is_cut) }
+  if was_cut and statement.leaked_liters > 0 { rules.push(:cut_loses_liters) }
   if not was_cut and usages.any(usage => usage.source != :meter and usage.liters > 0) {
-    rules.push(if statement.leaked_liters == 0 { "estimates just fit" } else { "estimates fit" })
+    rules.push(if statement.leaked_liters == 0 { :estimates_just_fit } else { :estimates_fit })
   }
 
-  if usages.size > 1 and usages.all(usage => usage.person_days == 0) { rules.push("nobody's home") }
-  if Set.of(usages.map(usage => Int(usage.liters))).size < usages.size { rules.push("a tie") }
+  if usages.size > 1 and usages.all(usage => usage.person_days == 0) { rules.push(:nobody_is_home) }
+  if Set.of(usages.map(usage => Int(usage.liters))).size < usages.size { rules.push(:tie) }
   for pump in building.pumps {
     served = usages.filter(usage => reaches(pump, usage.floor))
     others = statement.shares.filter(share => not reaches(pump, share.usage.floor))
-    if served.size > 1 and served.all(usage => usage.liters == 0) { rules.push("an idle pump") }
-    if others.any(share => share.charges.pumping > 0) {
-      rules.push("only some pumps serve a floor")
-    }
+    if served.size > 1 and served.all(usage => usage.liters == 0) { rules.push(:idle_pump) }
+    if others.any(share => share.charges.pumping > 0) { rules.push(:only_some_pumps_serve_a_floor) }
+  }
+
+  rules
+}
+
+test "3,000 fixed excesses are trimmed as by the plain model, and reach each rule for trimming" {
+  expect_to_reach(TrimmingRule.all, 3000, seed => {
+    building = building_with_excess(seed)
+    statement = statement_of(building)
+    expect divide(building) == statement
+    trimming_rules(building, statement)
+  })
+}
+
+type TrimmingRule =
+  | common_use_is_cut
+  | all_of_the_tolerance
+  | nothing_is_left
+  | light_user_falls_short
+  | odd_liter_in_a_tie
+
+fn trimming_rules(building: Building, statement: Statement) -> List<TrimmingRule> {
+  if statement.excess_liters is none { return [] }
+
+  usages = statement.shares.map(share => share.usage)
+  var rules = List<TrimmingRule>()
+  if statement.estimates_were_cut { rules.push(:common_use_is_cut) }
+  if excess(building) == tolerance(building) { rules.push(:all_of_the_tolerance) }
+  if usages.all(usage => usage.liters == 0) { rules.push(:nothing_is_left) }
+  if usages.any(a => usages.any(b => a.trimmed_liters + 1 < b.trimmed_liters)) {
+    rules.push(:light_user_falls_short)
+  }
+
+  if usages.any(
+    a => usages.any(b => a.liters + 1 == b.liters and a.trimmed_liters == b.trimmed_liters + 1)
+  ) {
+    rules.push(:odd_liter_in_a_tie)
   }
 
   rules

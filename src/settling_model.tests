@@ -4,7 +4,7 @@ import json
 import random
 import ./billing { Share, Statement }
 import ./building { Building, History, Household, TolerancePercent }
-import ./draws { metered_liters, run_of_bills, run_with_tolerances }
+import ./draws { expect_to_reach, metered_liters, run_of_bills, run_with_tolerances }
 import ./ledger { Ledger }
 import ./model { compared_name }
 import ./settling { Refusal, settle }
@@ -176,20 +176,38 @@ fn statement_of(bills: [Building]) -> Statement {
   statement
 }
 
+// The rarer things that can come up in a list of bills.
+table Case                  | needs_tolerance: Bool {
+  lower_opening             | false
+  equal_opening             | false
+  higher_opening            | false
+  refusal                   | false
+  unbilled_liters           | false
+  negative_due              | false
+  cut_estimate              | false
+  tie                       | false
+  long_stretch              | false
+  nobody_is_home            | false
+  excess                    | true
+  excess_of_spread_liters   | true
+  stretch_over_its_room     | true
+  stretch_through_an_excess | true
+}
+
 // Sends the bills one month at a time, and returns the cases that came up.
-fn check_each_month(bills: [Building]) -> List<Str> {
-  var sent = List<Statement>(), cases = List<Str>()
+fn check_each_month(bills: [Building]) -> List<Case> {
+  var sent = List<Statement>(), cases = List<Case>()
   for last in 0..bills.size {
     so_far = bills[..last + 1]
     for household in bills[last].households {
       rise = rise_after_gap(so_far, last, household.name) else continue
-      cases.push(["a lower opening", "an equal opening", "a higher opening"][rise.sign() + 1])
+      cases.push([Case.lower_opening, :equal_opening, :higher_opening][rise.sign() + 1])
     }
 
     if ends_in_mistake(so_far) {
       expect settle(so_far) fails Refusal.in_bill(at, _) and at == last
       expect settle(bills) fails Refusal.in_bill(at, _) and at == last
-      cases.push("a refusal")
+      cases.push(:refusal)
       break
     }
 
@@ -207,24 +225,27 @@ fn check_each_month(bills: [Building]) -> List<Str> {
     ended = stretches(so_far).filter(stretch => stretch.last == last)
     if ended.is_empty() { expect statement.shares.all(share => share.settled == 0) }
 
-    if statement.excess_liters is not none { cases.push("an excess") }
-    if statement.unbilled_liters != 0 { cases.push("unbilled liters") }
+    if statement.excess_liters is not none { cases.push(:excess) }
+    if statement.unbilled_liters != 0 { cases.push(:unbilled_liters) }
     if statement.excess_liters is not none and room(carried(so_far)[last]) > 0 {
-      cases.push("an excess of spread liters")
+      cases.push(:excess_of_spread_liters)
     }
 
-    if statement.shares.any(share => (share.due else 0) < 0) { cases.push("a negative Due") }
-    if ended.size > 0 and statement.estimates_were_cut { cases.push("a cut estimate") }
-    if Set.of(ended.map(stretch => stretch.liters)).size < ended.size { cases.push("a tie") }
+    if statement.shares.any(share => (share.due else 0) < 0) { cases.push(:negative_due) }
+    if ended.size > 0 and statement.estimates_were_cut { cases.push(:cut_estimate) }
+    if Set.of(ended.map(stretch => stretch.liters)).size < ended.size { cases.push(:tie) }
     for stretch in ended {
       periods = so_far[stretch.first..]
-      if stretch.liters > carried(so_far)[stretch.first..].sum(room) { cases.push("over its room") }
-      if carried(so_far)[stretch.first..].any(bill => model.excess(bill) > 0) {
-        cases.push("a stretch through an excess")
+      if stretch.liters > carried(so_far)[stretch.first..].sum(room) {
+        cases.push(:stretch_over_its_room)
       }
 
-      if periods.size > 3 { cases.push("a long stretch") }
-      if periods.all(bill => person_days(bill, stretch.name) == 0) { cases.push("nobody's home") }
+      if carried(so_far)[stretch.first..].any(bill => model.excess(bill) > 0) {
+        cases.push(:stretch_through_an_excess)
+      }
+
+      if periods.size > 3 { cases.push(:long_stretch) }
+      if periods.all(bill => person_days(bill, stretch.name) == 0) { cases.push(:nobody_is_home) }
     }
   }
 
@@ -235,28 +256,17 @@ test "each month's statement or refusal is the plain model's" (seed: u64) {
   _ = check_each_month(run_of_bills(seed))
 }
 
-test "so are those of 1,000 fixed lists, which reach each of the rarer cases" {
-  var seen = Map<Text, Int>()
-  for seed in 0..1000 {
-    for case in check_each_month(run_of_bills(u64(seed))) { seen.increment(case) }
-  }
-
-  expect seen.size == 10
-  expect seen.filter((_, times) => times < 10).size == 0
-}
-
-test "so are those of bills with tolerances" (seed: u64) {
+test "with tolerances, each month's statement or refusal is the plain model's" (seed: u64) {
   _ = check_each_month(run_with_tolerances(seed))
 }
 
-test "1,000 fixed lists with tolerances reach excesses, and stretches that are over their room" {
-  var seen = Map<Text, Int>()
-  for seed in 0..1000 {
-    for case in check_each_month(run_with_tolerances(u64(seed))) { seen.increment(case) }
-  }
+test "1,000 fixed lists are settled as by the plain model, and reach each of the rarer cases" {
+  wanted = Case.all.filter(case => not case.needs_tolerance)
+  expect_to_reach(wanted, 1000, seed => check_each_month(run_of_bills(seed)))
+}
 
-  expect seen.size == 14
-  expect seen.filter((_, times) => times < 10).size == 0
+test "1,000 fixed lists with tolerances are settled as by the plain model, and reach every case" {
+  expect_to_reach(Case.all, 1000, seed => check_each_month(run_with_tolerances(seed)))
 }
 
 test "a list that needs no tolerance, and bills every liter, is settled the same with any" (
