@@ -10,6 +10,9 @@ type Few = Int where 0 <= it <= 2
 type Meter = read(u8) | lost(history: u8?)
 data Flat { meter: Meter, floor: Few, residents: Few, was_away: Bool }
 
+// The buildings of draws.tests come from a seed, and can have 10^12 liters. A Draw's volumes are
+// bytes, so that the exact shares below can price each liter in turn, and a Draw that fails is
+// shrunk to a small building, which a seed can't be.
 data Draw {
   first_price: u32,
   steps: List<TierStep>,
@@ -166,6 +169,18 @@ fn price_between(low: Int, high: Int, tariff: Tariff) -> F64 {
   F64(parts) / 10_000_000.0
 }
 
+// Each share's `charge` is what `exact` gives for its liters, but for rounding. Each rounding
+// passes on less than a coin, which the heavier users share. The cost that's being divided is
+// itself within a coin.
+fn expect_within_rounding(shares: [Share], charge: fn(Share) -> Int, exact: fn(Int) -> F64) {
+  var passed_on = 0.0
+  for rank, share in shares.sorted_by(share => (share.usage.liters, share.usage.position)) {
+    if rank > 0 { passed_on += 1.0 / F64(shares.size - rank) }
+    amount = exact(share.usage.liters)
+    expect amount - 1.001 < F64(charge(share)) < amount + passed_on + 1.001
+  }
+}
+
 test "Leaks is an equal share of the leaked liters, and what they add to one's own layers" (
   draw: Draw,
 ) {
@@ -176,32 +191,28 @@ test "Leaks is an equal share of the leaked liters, and what they add to one's o
   common = statement.common_liters
   above_leak = common + statement.leaked_liters
   equal_part = price_between(common, above_leak, tariff) / F64(shares.size)
-
-  // Each rounding passes on less than a coin, which the heavier users share. The cost that's being
-  // divided is itself within a coin.
-  var passed_on = 0.0
-  for rank, share in shares.sorted_by(share => (share.usage.liters, share.usage.position)) {
-    liters = share.usage.liters
-    exact = equal_part
-      + layers_above(above_leak, liters, tariff, shares)
-      - layers_above(common, liters, tariff, shares)
-    if rank > 0 { passed_on += 1.0 / F64(shares.size - rank) }
-    expect exact - 1.001 < F64(share.charges.leak) < exact + passed_on + 1.001
-  }
+  expect_within_rounding(
+    shares,
+    share => share.charges.leak,
+    liters => {
+      equal_part
+        + layers_above(above_leak, liters, tariff, shares)
+        - layers_above(common, liters, tariff, shares)
+    },
+  )
 }
 
 test "Water is the exact share of one's own layers, but for rounding" (draw: Draw) {
   building = draw.building()
   statement = divide(building)
   shares = statement.shares
-
-  // The bounds are those for Leaks, above.
-  var passed_on = 0.0
-  for rank, share in shares.sorted_by(share => (share.usage.liters, share.usage.position)) {
-    exact = layers_above(statement.common_liters, share.usage.liters, building.tariff, shares)
-    if rank > 0 { passed_on += 1.0 / F64(shares.size - rank) }
-    expect exact - 1.001 < F64(share.charges.consumption) < exact + passed_on + 1.001
-  }
+  expect_within_rounding(
+    shares,
+    share => share.charges.consumption,
+    liters => {
+      layers_above(statement.common_liters, liters, building.tariff, shares)
+    },
+  )
 }
 
 test "nobody pays for the layers above their own use" (draw: Draw) {
