@@ -35,11 +35,10 @@ With `--settle`, rules 2 to 7 are about each bill as it's divided, with spread l
 - An estimate of 0, for a household or for common use, isn't reported as cut, even in a bill that's trimmed.
 - An opening that's worked out from the last estimate is taken for a reading. It brings in water that the main meter didn't count in this period, which can hide a leak, invent one or get the bill refused. So leave out an opening that wasn't taken.
 
-### Names and fields
+### Names
 - Case is ignored by Unicode's default rules, so Weiß and Weiss are one name, and the Turkish IŞIK and Işık are two.
 - Joiners and variation selectors count as invisible, even where they change the shape of a letter or an emoji. A zero-width space isn't a space, so "1A" with one in the middle is 1A, and not "1 A".
 - In the table and on a slip, a name's invisible direction marks are left out.
-- An unknown JSON field is refused.
 
 ### Lists of bills
 - A history that's entered counts for its own bill only. One that's carried outlasts a new meter, and never comes from spread liters.
