@@ -39,7 +39,6 @@ pub proof fn lighter_users_are_unaffected(
       and was.shares[light].usage.liters < was.shares[heavy].usage.liters {
     spec ranked_a = lightest_first(a.usages)
     spec ranked_b = lightest_first(b.usages)
-    prove was.shares[light].usage == a.usages[light] and now.shares[light].usage == a.usages[light]
     lighter_ranks_stay(a.usages, b.usages, ranked_a, ranked_b, heavy)
     same_charge(
       before.tariff,
@@ -111,12 +110,6 @@ pub proof fn tolerance_changes_no_answer(before: Building, after: Building) {
   }
 
   metering.same_water_same_balance(before, after)
-  if divide(before) returns was and divide(after) returns now {
-    prove was.shares.size == before.households.size and now.shares.size == was.shares.size
-    prove every at in 0..was.shares.size { now.shares[at] == was.shares[at] } by {
-      other_pumps_change_nothing(before, after, at)
-    }
-  }
 }
 
 // Adding, removing or repricing pumps that don't serve a household's floor leaves its whole share

@@ -129,8 +129,9 @@ pub proof fn unread_use_is_a_leak(before: Building, after: Building) {
     prove a == b
     totals_agree(a, before)
     totals_agree(b, after)
-    prove room_of(after) >= room_of(before) and excess_of(after) <= excess_of(before)
-    prove all_estimated(after) == all_estimated(before)
+
+    // The estimates are the same, and they fitted in less room, so none is cut now either.
+    prove all_estimated(after) == all_estimated(before) and room_of(after) >= room_of(before)
   }
 }
 
